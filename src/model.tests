@@ -1,0 +1,36 @@
+// A slow, plain picture of what should be drawn, in exact arithmetic, for other tests to compare
+// with. It calls nothing of the program's.
+import vectors { Vec3, vec3 }
+
+pub const width = 11
+pub const height = 9
+
+// In half pixels, so that edges often pass through centers, and on past the picture's sides.
+pub type Halves = Int where -4 <= it <= 26
+pub type Distance = Int where 0 <= it <= 3
+pub data Spot { x: Halves, y: Halves, z: Distance }
+
+pub fn Spot.point(self) -> Vec3<F64> { vec3(F64(@x) / 2.0, F64(@y) / 2.0, F64(@z)) }
+
+// Twice the area of a, b and (x, y), which is positive if they go clockwise.
+fn turn(a: Spot, b: Spot, x: Int, y: Int) -> Int {
+  (b.x - a.x) * (y - a.y) - (b.y - a.y) * (x - a.x)
+}
+
+// A triangle's depth at a pixel's center, to the nearest 1/1024, or none if it isn't covered.
+pub fn depth_at(corners: [Spot; 3], column: Int, row: Int) -> Int? {
+  [a, b, c] = corners
+  area = turn(a, b, c.x, c.y)
+  if area == 0 { return none }
+  if area < 0 { return depth_at([a, c, b], column, row) }
+
+  var weighted = 0
+  for (from, to, opposite) in [(a, b, c), (b, c, a), (c, a, b)] {
+    weight = turn(from, to, 2 * column + 1, 2 * row + 1)
+    is_top_or_left = to.y < from.y or (to.y == from.y and to.x > from.x)
+    if weight < 0 or (weight == 0 and not is_top_or_left) { return none }
+    weighted += weight * opposite.z
+  }
+
+  (2048 * weighted + area) / (2 * area)
+}

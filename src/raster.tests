@@ -1,0 +1,81 @@
+import arrays
+import random
+import vectors { vec3 }
+import ./model { Spot }
+
+const picture = Rect { left: 0, top: 0, right: model.width, bottom: model.height }
+const gray = fragment.paint(0x808080, 128)
+
+fn fragments_of(corners: [Point; 3]) -> List<(Int, Int, Fragment)> {
+  var found = List<(Int, Int, Fragment)>()
+  triangle = Triangle.of(corners, gray, picture) else return found
+  _ = triangle.each_fragment(picture, (x, y, each) => {
+    found.push((x, y, each))
+    true
+  })
+
+  found
+}
+
+// The fragments of the triangles between a hub and each side of a polygon, in order of pixel.
+fn fan(hub: Point, rim: [Point]) -> List<(Int, Int, Fragment)> {
+  var found = List<(Int, Int, Fragment)>()
+  for at, corner in rim {
+    found.append(fragments_of([hub, corner, rim[(at + 1) % rim.size]]))
+  }
+
+  found.sorted()
+}
+
+fn expect_each_pixel_once(found: [(Int, Int, Fragment)]) {
+  expect found.map(((x, y, _)) => x * model.height + y) == List.filled_by(picture.area(), at => at)
+}
+
+test "coverage and depth match the model" (corners: [Spot; 3]) {
+  var expected = List<(Int, Int, Fragment)>()
+  for y in 0..model.height {
+    for x in 0..model.width {
+      depth = model.depth_at(corners, x, y) else continue
+      expected.push((x, y, Fragment.at(reach * 1024 + depth, gray)))
+    }
+  }
+
+  expect fragments_of(arrays.map(corners, corner => corner.point())) == expected
+}
+
+fn on_slope(x: F64, y: F64) -> Point { vec3(x, y, 0.37 * x - 1.21 * y) }
+
+test "however a plane is cut up, it covers each pixel once, at the same depth" (seed: u32) {
+  var rng = random.new(seed)
+  rim = [(-2.0, -2.0), (12.0, -2.0), (12.0, 10.0), (-2.0, 10.0)].map(
+    ((x, y)) => on_slope(x + rng.float(), y + rng.float())
+  )
+  found = fan(on_slope(11.0 * rng.float(), 9.0 * rng.float()), rim)
+  expect_each_pixel_once(found)
+  expect found == fan(on_slope(4.5, 4.5), rim)
+}
+
+test "corners at the limit of reach" {
+  far = F64(reach)
+  rim = [vec3(-far, -far, -far), vec3(far, -far, far), vec3(far, far, -far), vec3(-far, far, far)]
+  expect_each_pixel_once(fan(each(rim[0], rim[1], vec3(3.5, 3.5, far), vec3(3.5, 3.5, -far)), rim))
+}
+
+test "a triangle that's seen edge on keeps to its corners' depths" {
+  // These are in a line, until snapping moves the middle one onto a pixel's center.
+  nudge = 1.0 / 1024.0
+  corners = [
+    vec3(0.5 - nudge, 0.0, 1.0),
+    vec3(0.5 + nudge, 0.5, 9.0),
+    vec3(0.5 + 3.0 * nudge, 1.0, 2.0),
+  ]
+  expect fragments_of(corners) == [(0, 0, Fragment.at((reach + 1) * 1024, gray))]
+}
+
+test "the order of a triangle's corners doesn't matter" (seed: u32) {
+  var rng = random.new(seed)
+  [a, b, c] = arrays.map([0, 1, 2], _ => vec3(rng.float(), rng.float(), rng.float()).scale(11.0))
+  for other in [[a, c, b], [b, a, c], [b, c, a], [c, a, b], [c, b, a]] {
+    expect Triangle.of(other, gray, picture) == Triangle.of([a, b, c], gray, picture)
+  }
+}
