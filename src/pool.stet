@@ -1,0 +1,59 @@
+// The lists of fragments for one tile's pixels, linked through a fixed pool of entries.
+import ./fragment { Fragment }
+
+pub const max_capacity = 1 << 24
+pub type Capacity = Int where 1 <= it <= max_capacity
+
+type Entry { fragment: Fragment, next: u32 }
+
+// A pixel's nearest opaque fragment, which needs no entry, and the list of layers in front of it.
+// The list ends after `size` entries.
+type Head { backdrop: Fragment, first: u32 = 0, size: u32 = 0 }
+
+pub type Pool { entries: List<Entry>, used: Size = 0, heads: List<Head> = [] }
+
+pub fn Pool.new(capacity: Capacity) -> Pool {
+  Pool { entries: List.filled(capacity, Entry { fragment: 0, next: 0 }) }
+}
+
+pub fn Pool.start_tile(edit self, pixel_count: Size, background: Fragment) {
+  @used = 0
+  @heads.clear()
+  @heads.grow_to(pixel_count, Head { backdrop: background })
+}
+
+// A tile's opaque fragments all come before its layers, so that a hidden layer never gets an entry.
+pub fn Pool.add_opaque(edit self, pixel: Size, fragment: Fragment) {
+  require @used == 0
+
+  edit head = @heads[pixel]
+  head.backdrop = min(head.backdrop, fragment)
+}
+
+// Adds a translucent fragment, unless it's hidden. Returns false if the pool is exhausted.
+pub fn Pool.add_layer(edit self, pixel: Size, fragment: Fragment) -> Bool {
+  if @hides(pixel, fragment) { return true }
+  if @used == @entries.size { return false }
+
+  edit head = @heads[pixel]
+  @entries[@used] = Entry { fragment, next: head.first }
+  head.first = u32(@used)
+  head.size += 1
+  @used += 1
+  true
+}
+
+pub fn Pool.backdrop(self, pixel: Size) -> Fragment { @heads[pixel].backdrop }
+
+pub fn Pool.hides(self, pixel: Size, fragment: Fragment) -> Bool { fragment >= @backdrop(pixel) }
+
+// Puts a pixel's layers in place of what `layers` held, newest first.
+pub fn Pool.copy_layers(self, pixel: Size, edit layers: List<Fragment>) {
+  head = @heads[pixel]
+  var at = head.first
+  layers.clear()
+  for _ in 0..head.size {
+    layers.push(@entries[at].fragment)
+    at = @entries[at].next
+  }
+}
