@@ -1,5 +1,7 @@
 // A slow, plain picture of what should be drawn, in exact arithmetic, for other tests to compare
 // with. It calls nothing of the program's.
+import arrays
+import colors
 import vectors { Vec3, vec3 }
 
 pub const width = 11
@@ -33,4 +35,40 @@ pub fn depth_at(corners: [Spot; 3], column: Int, row: Int) -> Int? {
   }
 
   (2048 * weighted + area) / (2 * area)
+}
+
+pub table Stuff | color: u32 | opacity: u8 {
+  fresh_water   | 0x20c0ff   | 90
+  seawater      | 0x103080   | 90
+  limestone     | 0xe0d0a0   | 40
+  clay          | 0x804000   | 254
+  mist          | 0xffffff   | 1
+  air           | 0xff00ff   | 0
+  basalt        | 0x303030   | 255
+  casing        | 0xff2000   | 255
+}
+
+pub data Sheet { corners: [Spot; 3], stuff: Stuff }
+pub data Seen { color: [F64; 3], layers: Int }
+
+// Follows a pixel's line of sight from the viewer, until something opaque stops it.
+pub fn look(sheets: [Sheet], background: u32, column: Int, row: Int) -> Seen {
+  hits = sheets.filter_map(sheet => {
+    depth_at(sheet.corners, column, row)
+      .map(depth => (depth, sheet.stuff.opacity, sheet.stuff.color))
+  })
+
+  var light = [0.0; 3], let_through = 1.0, layers = 0
+  for (_, opacity, color) in hits.sorted() + [(0, 255, background)] {
+    share = let_through * F64(opacity) / 255.0
+    for at, channel in color.be_bytes()[1..] {
+      light[at] += share * colors.srgb_to_linear(F64(channel) / 255.0)
+    }
+
+    let_through -= share
+    if opacity == 255 { break }
+    if opacity > 0 { layers += 1 }
+  }
+
+  Seen { color: arrays.map(light, level => 255.0 * colors.linear_to_srgb(level)), layers }
 }

@@ -1,0 +1,145 @@
+// Draws triangles a tile at a time, and splits any tile that exhausts the pool.
+import ./color { Rgb }
+import ./fragment { Fragment }
+import ./pool { Capacity, Pool }
+import ./raster { Triangle }
+import ./rect { Position, Rect }
+
+pub type Side = Int where 1 <= it <= rect.max_side
+
+pub data Canvas { width: Side, height: Side, background: Rgb, tile_side: Side, pool: Capacity }
+
+pub fn Canvas.bounds(self) -> Rect { Rect { left: 0, top: 0, right: @width, bottom: @height } }
+
+pub data Pixel {
+  color: [u8; 3] = [0; 3],
+  is_on_cut: Bool = false,  // A tile was split just above it, or just to its left.
+  layers: u32 = 0,          // This counts the translucent layers that can be seen.
+}
+
+pub data Picture { width: Side, height: Side, pixels: List<Pixel>, splits: Size }
+
+pub data CrowdedPixel { x: Size, y: Size, layers: u32 }
+
+// The first of the pixels that have the most layers.
+pub fn Picture.most_crowded(self) -> CrowdedPixel {
+  var most = u32(0), most_at = 0
+  for at, pixel in @pixels {
+    if pixel.layers > most { (most, most_at) = (pixel.layers, at) }
+  }
+
+  CrowdedPixel { x: most_at % @width, y: most_at / @width, layers: most }
+}
+
+// Fails with the most crowded pixel, if its layers alone don't fit in the pool.
+pub fn draw(triangles: [Triangle], canvas: Canvas) -> Picture {
+  var pixels = List.filled(canvas.width * canvas.height, Pixel {}), splits = 0
+  everything = List.filled_by(triangles.size, id => u32(id))
+  for top in 0..canvas.height by canvas.tile_side {
+    band = Rect { ..canvas.bounds(), top, bottom: min(top + canvas.tile_side, canvas.height) }
+    var painter = Painter { triangles, canvas, band, pool: Pool(canvas.pool) }
+    painter.draw_band(everything, edit pixels[top * canvas.width..band.bottom * canvas.width])
+    splits += painter.splits
+  }
+
+  picture = Picture { width: canvas.width, height: canvas.height, pixels, splits }
+  worst = picture.most_crowded()
+  if worst.layers > canvas.pool { fail worst }
+  picture
+}
+
+// Draws a band, which is one row of tiles. Its methods take the ids of the triangles that may touch
+// their part of it, and the whole band's pixels.
+type Painter {
+  triangles: [Triangle],
+  canvas: Canvas,
+  band: Rect,
+  pool: Pool,
+  layers: List<Fragment> = [],  // This is where one pixel's list is sorted.
+  splits: Size = 0,
+}
+
+fn Painter.draw_band(edit self, ids: [u32], edit pixels: [Pixel]) {
+  for left in 0..@canvas.width by @canvas.tile_side {
+    tile = Rect { ..@band, left, right: min(left + @canvas.tile_side, @canvas.width) }
+    @draw_tile(tile, @touching(tile, ids), edit pixels)
+  }
+}
+
+fn Painter.touching(self, tile: Rect, ids: [u32]) -> List<u32> {
+  ids.filter(id => @triangles[id].bounds.overlaps(tile))
+}
+
+fn Painter.draw_tile(edit self, tile: Rect, ids: [u32], edit pixels: [Pixel]) {
+  if @fill_pool(tile, ids) {
+    @resolve(tile, edit pixels)
+  } else if tile.halves() is some((first, second)) {
+    @splits += 1
+    @mark_cut(first, second, edit pixels)
+    for half in [first, second] { @draw_tile(half, @touching(half, ids), edit pixels) }
+  } else {
+    // `draw` will fail, once it knows how large a pool the whole picture needs.
+    pixels[index_in(@band, tile.left, tile.top)].layers = @count_layers(tile, ids)
+  }
+}
+
+// Returns false if the tile's visible layers don't all fit.
+fn Painter.fill_pool(edit self, tile: Rect, ids: [u32]) -> Bool {
+  @pool.start_tile(tile.area(), Fragment.background(@canvas.background))
+  for id in ids {
+    if not @triangles[id].paint.is_opaque() { continue }
+    _ = @triangles[id].each_fragment(tile, (x, y, surface) => {
+      @pool.add_opaque(index_in(tile, x, y), surface)
+      true
+    })
+  }
+
+  for id in ids {
+    if not @triangles[id].paint.is_translucent() { continue }
+    fits = @triangles[id].each_fragment(tile, (x, y, layer) => {
+      @pool.add_layer(index_in(tile, x, y), layer)
+    })
+
+    if not fits { return false }
+  }
+
+  true
+}
+
+fn Painter.resolve(edit self, tile: Rect, edit pixels: [Pixel]) {
+  for y in tile.top..tile.bottom {
+    for x in tile.left..tile.right {
+      at = index_in(tile, x, y)
+      @pool.copy_layers(at, edit @layers)
+      edit pixel = pixels[index_in(@band, x, y)]
+      pixel.layers = u32(@layers.size)
+      pixel.color = color.channels(fragment.resolve(edit @layers, @pool.backdrop(at)))
+    }
+  }
+}
+
+// Counts the layers of a tile of one pixel, whose backdrop is already in the pool.
+fn Painter.count_layers(self, tile: Rect, ids: [u32]) -> u32 {
+  var count = u32(0)
+  for id in ids {
+    if not @triangles[id].paint.is_translucent() { continue }
+    _ = @triangles[id].each_fragment(tile, (_, _, layer) => {
+      if not @pool.hides(0, layer) { count += 1 }
+      true
+    })
+  }
+
+  count
+}
+
+fn Painter.mark_cut(self, first: Rect, second: Rect, edit pixels: [Pixel]) {
+  for y in second.top..min(first.bottom + 1, second.bottom) {
+    for x in second.left..min(first.right + 1, second.right) {
+      pixels[index_in(@band, x, y)].is_on_cut = true
+    }
+  }
+}
+
+fn index_in(area: Rect, x: Position, y: Position) -> Size {
+  (y - area.top) * area.width() + x - area.left
+}

@@ -1,0 +1,130 @@
+import arrays
+import random
+import vectors { vec3 }
+import ./model { Sheet, Spot, Stuff }
+
+type SmallSide = Int where 1 <= it <= 12
+type SmallPool = Int where 1 <= it <= 40
+
+const background = 0xf0e0d0
+
+fn canvas_with(tile_side: Side, pool: Capacity) -> Canvas {
+  Canvas { width: model.width, height: model.height, background, tile_side, pool }
+}
+
+fn triangles_of(sheets: [Sheet], further: F64 = 0.0) -> List<Triangle> {
+  sheets.filter_map(sheet => {
+    corners = arrays.map(sheet.corners, spot => spot.point() + vec3(0.0, 0.0, further))
+    paint = fragment.paint(sheet.stuff.color, sheet.stuff.opacity)
+    Triangle.of(corners, paint, canvas_with(1, 1).bounds())
+  })
+}
+
+// Generated corners lean toward 0, and these are spread over the picture so that they cross.
+fn scattered(seed: u32) -> List<Sheet> {
+  var rng = random.new(seed)
+  List.filled_by(rng.below(30), _ => Sheet {
+    corners: arrays.map([0; 3], _ => Spot {
+      x: rng.below(31) - 4,
+      y: rng.below(31) - 4,
+      z: rng.below(4),
+    }),
+    stuff: Stuff.all[rng.below(if seed % 2 == 0 { Stuff.all.size } else { 5 })],
+  })
+}
+
+// Two triangles that fill the picture, from one depth on its left to another on its right.
+fn wall(stuff: Stuff, left: model.Distance, right: model.Distance) -> List<Sheet> {
+  (a, b) = (Spot { x: 0, y: 0, z: left }, Spot { x: 22, y: 0, z: right })
+  (c, d) = (Spot { x: 22, y: 18, z: right }, Spot { x: 0, y: 18, z: left })
+  [Sheet { corners: [a, b, c], stuff }, Sheet { corners: [a, c, d], stuff }]
+}
+
+type Outcome = drawn(Picture) | refused(CrowdedPixel)
+
+fn outcome(triangles: [Triangle], canvas: Canvas) -> Outcome {
+  :drawn(draw(triangles, canvas) catch worst { return :refused(worst) })
+}
+
+test "it matches the model with any tiles and pool, or names the pool that it needs" (
+  generated: List<Sheet>,
+  seed: u32,
+  tile_side: SmallSide,
+  pool: SmallPool,
+) {
+  sheets = generated + scattered(seed)
+  seen = List.filled_by(model.width * model.height, at => {
+    model.look(sheets, background, at % model.width, at / model.width)
+  })
+
+  needed = seen.map(pixel => pixel.layers).max() else panic("there are pixels")
+  match outcome(triangles_of(sheets), canvas_with(tile_side, pool)) {
+    :refused(worst) => {
+      expect needed > pool
+      expect worst.layers == needed and seen[worst.y * model.width + worst.x].layers == needed
+    }
+    :drawn(picture) => {
+      expect needed <= pool and picture.pixels.size == seen.size
+      for at, pixel in picture.pixels {
+        expect pixel.layers == seen[at].layers
+
+        // Rounding to a byte accounts for 0.5, and the table that leads back to sRGB for the rest.
+        for k in 0..3 {
+          expect (F64(pixel.color[k]) - seen[at].color[k]).abs() <= 0.61
+        }
+      }
+    }
+  }
+}
+
+test "reordering the triangles changes nothing" (seed: u32, tile_side: SmallSide, pool: SmallPool) {
+  triangles = triangles_of(scattered(seed))
+  var shuffled = copy triangles, rng = random.new(seed)
+  rng.shuffle(edit shuffled)
+  canvas = canvas_with(tile_side, pool)
+  expect outcome(shuffled, canvas) == outcome(triangles, canvas)
+}
+
+test "the smallest pool that fits gives just the colors of a roomy one" (
+  seed: u32,
+  side: SmallSide,
+) {
+  triangles = triangles_of(scattered(seed))
+  roomy = draw(triangles, canvas_with(64, 4096))
+  tight = draw(triangles, canvas_with(side, max(roomy.most_crowded().layers, 1)))
+  expect roomy.splits == 0
+  expect tight.pixels.map(pixel => Pixel { ..pixel, is_on_cut: false }) == roomy.pixels
+}
+
+test "what's behind an opaque wall changes no color, and takes no room in the pool" (
+  front_seed: u32,
+  hidden_seed: u32,
+  tile_side: SmallSide,
+  pool: SmallPool,
+) {
+  visible = triangles_of(scattered(front_seed) + wall(:basalt, 3, 3))
+  hidden = triangles_of(scattered(hidden_seed), further: 3.001)
+  canvas = canvas_with(tile_side, pool)
+  expect outcome(hidden + visible, canvas) == outcome(visible, canvas)
+}
+
+test "surfaces that cut through each other change places where they cross" {
+  picture = draw(triangles_of(wall(:casing, 0, 2) + wall(:clay, 2, 0)), canvas_with(4, 99))
+  expect picture.pixels[..11].map(pixel => pixel.layers) == [0, 0, 0, 0, 0, 1, 1, 1, 1, 1, 1]
+  expect picture.pixels[4].color == [0xff, 0x20, 0] and picture.pixels[5].color == [0x81, 0x40, 0]
+}
+
+test "a tile is split only when it needs more entries than there are" {
+  triangles = triangles_of(wall(:seawater, 0, 0))
+  expect draw(triangles, canvas_with(64, 99)).splits == 0
+
+  picture = draw(triangles, canvas_with(64, 98))
+  expect picture.splits == 1
+  for at, pixel in picture.pixels { expect pixel.is_on_cut == (at % 11 == 5) }
+}
+
+test "tiles are split down to single pixels, and no further" {
+  triangles = triangles_of(wall(:seawater, 0, 0) + wall(:limestone, 1, 1))
+  expect draw(triangles, canvas_with(64, 2)).splits == 98
+  expect draw(triangles, canvas_with(64, 1)) fails CrowdedPixel { x: 0, y: 0, layers: 2 }
+}
