@@ -1,0 +1,86 @@
+// Turns a scene's faces into shaded triangles in the picture. The view has no perspective, so two
+// wells of one depth look equally long.
+import arrays
+import vectors { Vec3, is_finite, vec3 }
+import ./color
+import ./fragment { Paint }
+import ./raster { Point, Triangle }
+import ./rect { Rect }
+import ./scene { Place, Scene }
+
+// In degrees: the compass bearing on which the viewer stands, and how far above the horizon.
+pub data Viewpoint { bearing: F64, elevation: F64 }
+
+pub type Unviewable = frame_out_of_range | too_far(line: Size)
+
+pub Unviewable is Shown {
+  fn text(self) -> LogLine {
+    match self {
+      :frame_out_of_range => "the frame is too large or too small to measure"
+      :too_far(line) => "line {line}: a corner is over {raster.reach} pixels from the picture"
+    }
+  }
+}
+
+// The frame spans this much of the picture's width or height.
+const frame_share = 0.95
+
+// A unit vector in the picture's axes, to above the viewer's left shoulder.
+const toward_lamp: Point = vec3(-0.36, -0.48, -0.8)
+
+// Its three axes give pixels for each unit of the scene.
+type Camera { target: Place, center: Point, right: Vec3<F64>, down: Vec3<F64>, away: Vec3<F64> }
+
+fn Camera.new(scene: Scene, from: Viewpoint, picture: Rect) -> Camera fails Unviewable {
+  (bearing, elevation) = (from.bearing.to_radians(), from.elevation.to_radians())
+  toward_viewer = vec3(bearing.sin(), bearing.cos(), 0.0)
+  up = vec3(0.0, 0.0, scene.exaggeration)
+  right = vec3(-bearing.cos(), bearing.sin(), 0.0)
+  down = toward_viewer.scale(elevation.sin()) - up.scale(elevation.cos())
+  away = toward_viewer.scale(-elevation.cos()) - up.scale(elevation.sin())
+
+  size = scene.frame.high - scene.frame.low
+  (width, height) = (F64(picture.width()), F64(picture.height()))
+  scale = frame_share * min(width / extent(size, right), height / extent(size, down))
+  if not (is_finite(scale) and scale > 0.0) { fail :frame_out_of_range }
+
+  Camera {
+    target: scene.frame.low + size.scale(0.5),
+    center: vec3(width / 2.0, height / 2.0, 0.0),
+    right: right.scale(scale),
+    down: down.scale(scale),
+    away: away.scale(scale),
+  }
+}
+
+// How long a box of this size is along an axis.
+fn extent(size: Vec3<F64>, axis: Vec3<F64>) -> F64 { size.dot(axis.map(part => part.abs())) }
+
+fn Camera.project(self, place: Place) -> Point {
+  offset = place - @target
+  @center + vec3(offset.dot(@right), offset.dot(@down), offset.dot(@away))
+}
+
+// Dims a face by up to half, as the side that's seen turns away from the lamp.
+fn shade(paint: Paint, corners: [Point; 3]) -> Paint {
+  claim result.opacity() == paint.opacity()
+
+  [a, b, c] = raster.top_down(corners)
+  normal = (b - a).cross(c - a).normalize_or_zero()
+  facing = normal.dot(toward_lamp) * if normal.z > 0.0 { -1.0 } else { 1.0 }
+
+  // Whole steps keep rounding noise from telling one plane's triangles apart.
+  brightness = 128 + (128.0 * facing).round().to_int_clamped(0, 128)
+  [red, green, blue] =
+    arrays.map(color.channels(paint.color()), full => u8(full * brightness / 256))
+  fragment.paint(color.rgb(red, green, blue), paint.opacity())
+}
+
+pub fn project(scene: Scene, from: Viewpoint, picture: Rect) -> List<Triangle> fails Unviewable {
+  camera = Camera(scene, from, picture)
+  scene.faces.filter_map(face => {
+    corners = arrays.map(face.corners, corner => camera.project(corner))
+    if not corners.all(raster.is_in_reach) { fail Unviewable.too_far(face.line) }
+    Triangle.of(corners, shade(face.paint, corners), picture)
+  })
+}

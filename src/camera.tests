@@ -1,0 +1,51 @@
+const picture = Rect { left: 0, top: 0, right: 400, bottom: 200 }
+const from_south = Viewpoint { bearing: 180.0, elevation: 0.0 }
+
+fn cube_with(lines: Str) -> Scene {
+  scene.parse("frame -1 -1 -1 1 1 1\nmaterial clay #c86400 50%\n{lines}")
+}
+
+fn seen_at(place: Place, bearing: F64, elevation: F64) -> Point {
+  Camera(cube_with(""), Viewpoint { bearing, elevation }, picture)
+    .project(place)
+    .map(n => n.round())
+}
+
+test "the compass and the horizon" {
+  place = vec3(1.0, 0.2, 0.4)
+  expect seen_at(place, 180.0, 0.0) == vec3(295.0, 62.0, 19.0)
+  expect seen_at(place, 90.0, 0.0) == vec3(219.0, 62.0, -95.0)
+
+  // From straight above, it's a map with north at the top.
+  expect seen_at(place, 180.0, 90.0) == vec3(295.0, 81.0, -38.0)
+}
+
+test "exaggeration stretches only heights" {
+  corner = Camera(cube_with("exaggerate 5"), from_south, picture).project(vec3(1.0, 1.0, 1.0))
+  expect corner.map(n => n.round()) == vec3(219.0, 5.0, 19.0)
+}
+
+test "the whole frame is in the picture, from anywhere" (bearing: u16, elevation: i8) {
+  from = Viewpoint { bearing: F64(bearing), elevation: F64(elevation) }
+  camera = Camera(cube_with("exaggerate 3"), from, picture)
+  corner = camera.project(vec3(each(-1.0, 1.0), each(-1.0, 1.0), each(-1.0, 1.0)))
+  expect 0.0 < corner.x < 400.0 and 0.0 < corner.y < 200.0
+}
+
+test "a face is shaded the same, whichever way it winds" {
+  corners = each("0 0 0  1 0 0  0 0 1", "0 0 0  0 0 1  1 0 0")
+  triangles = project(cube_with("triangle clay {corners}"), from_south, picture)
+  expect triangles.map(triangle => triangle.paint) == [fragment.paint(0xb35900, 128)]
+}
+
+test "a face outside the picture is left out, and one that's out of reach is refused" {
+  expect project(cube_with("triangle clay 8 0 0  9 0 0  8 0 1"), from_south, picture).is_empty()
+
+  far = cube_with("triangle clay 0 0 0  1 0 0  {each("1e5 0 1", "0 1e5 1", "1e308 -1e308 1e308")}")
+  expect project(far, from_south, picture) fails :too_far(3)
+}
+
+test "a frame that overflows a float is refused" {
+  frame = each("-1e308 -1e308 -1e308 1e308 1e308 1e308", "0 0 0 1e-320 1e-320 1e-320")
+  expect project(scene.parse("frame {frame}"), from_south, picture) fails :frame_out_of_range
+}
