@@ -21,6 +21,12 @@ pub data Picture { width: Side, height: Side, pixels: List<Pixel>, splits: Size 
 
 pub data CrowdedPixel { x: Size, y: Size, layers: u32 }
 
+pub CrowdedPixel is Shown {
+  fn text(self) -> Text {
+    "pixel ({@x}, {@y}) has {Int(@layers).with_noun("layer", "layers")}"
+  }
+}
+
 // The first of the pixels that have the most layers.
 pub fn Picture.most_crowded(self) -> CrowdedPixel {
   var most = u32(0), most_at = 0
