@@ -4,6 +4,7 @@ import io
 import system
 import ./camera { Viewpoint }
 import ./crowding
+import ./island
 import ./png
 import ./pool { Capacity }
 import ./render { Canvas, Picture, Side }
@@ -12,6 +13,7 @@ import ./scene
 // Draws rock layers, water tables and wells that show through one another.
 type Command =
   | draw(scene: cli.FileOrDash, Draw)  // draw a scene file, or standard input for -
+  | sample(Sample)                     // print the scene of a made-up island
 
 data Draw {
   view: cli.File,             // the PNG to write the view to
@@ -19,9 +21,13 @@ data Draw {
   width: Side = 1600,         // in pixels
   height: Side = 1200,        // in pixels
   bearing: Bearing = 155,     // where the viewer stands, in degrees clockwise from north
-  elevation: Elevation = 22,  // the viewer's degrees above the horizon
+  elevation: Elevation = 15,  // the viewer's degrees above the horizon
   tile: TileSide = 64,        // the side of a tile before any split, in pixels
-  pool: Capacity = 32_768,    // how many translucent fragments a tile may hold
+  pool: Capacity = 24_576,    // how many translucent fragments a tile may hold
+}
+
+data Sample {
+  detail: island.Detail = 48,  // how many rings of triangles make up each surface
 }
 
 type Bearing = Int where 0 <= it <= 360
@@ -30,6 +36,7 @@ type TileSide = Int where 1 <= it <= 1024
 
 Command is cli.Cli
 Draw is cli.Cli
+Sample is cli.Cli
 
 // Each case holds the message for the user.
 type Failure = cannot_draw(Text) | cannot_start(Text) | cannot_write(Text)
@@ -81,9 +88,16 @@ fn draw(source: Path?, options: Draw) fails Failure {
   Console.print("Most crowded: {picture.most_crowded()}. Tiles split: {picture.splits}.")
 }
 
+fn print_sample(options: Sample) fails Failure {
+  io.with_stdout(add => add(island.scene_text(options.detail))) catch e {
+    fail :cannot_write("the scene is incomplete: {e}")
+  }
+}
+
 fn run(command: Command) fails Failure {
   match command {
     :draw(source, options) => draw(source.path(), options)
+    :sample(options) => print_sample(options)
   }
 }
 
