@@ -10,21 +10,24 @@ type Entry { fragment: Fragment, next: u32 }
 // The list ends after `size` entries.
 type Head { backdrop: Fragment, first: u32 = 0, size: u32 = 0 }
 
-pub type Pool { entries: List<Entry>, used: Size = 0, heads: List<Head> = [] }
+pub type Pool { capacity: Capacity, entries: List<Entry>, heads: List<Head> = [] }
 
+// The entries are reserved and not filled in, so a large pool costs only as much as is used.
 pub fn Pool.new(capacity: Capacity) -> Pool {
-  Pool { entries: List.filled(capacity, Entry { fragment: 0, next: 0 }) }
+  var entries = List<Entry>()
+  entries.reserve(capacity)
+  Pool { capacity, entries }
 }
 
 pub fn Pool.start_tile(edit self, pixel_count: Size, background: Fragment) {
-  @used = 0
+  @entries.clear()
   @heads.clear()
   @heads.grow_to(pixel_count, Head { backdrop: background })
 }
 
 // A tile's opaque fragments all come before its layers, so that a hidden layer never gets an entry.
 pub fn Pool.add_opaque(edit self, pixel: Size, fragment: Fragment) {
-  require @used == 0
+  require @entries.is_empty()
 
   edit head = @heads[pixel]
   head.backdrop = min(head.backdrop, fragment)
@@ -33,13 +36,12 @@ pub fn Pool.add_opaque(edit self, pixel: Size, fragment: Fragment) {
 // Adds a translucent fragment, unless it's hidden. Returns false if the pool is exhausted.
 pub fn Pool.add_layer(edit self, pixel: Size, fragment: Fragment) -> Bool {
   if @hides(pixel, fragment) { return true }
-  if @used == @entries.size { return false }
+  if @entries.size == @capacity { return false }
 
   edit head = @heads[pixel]
-  @entries[@used] = Entry { fragment, next: head.first }
-  head.first = u32(@used)
+  @entries.push(Entry { fragment, next: head.first })
+  head.first = u32(@entries.size - 1)
   head.size += 1
-  @used += 1
   true
 }
 

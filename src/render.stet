@@ -1,4 +1,5 @@
 // Draws triangles a tile at a time, and splits any tile that exhausts the pool.
+import parallel
 import ./color { Rgb }
 import ./fragment { Fragment }
 import ./pool { Capacity, Pool }
@@ -39,19 +40,41 @@ pub fn Picture.most_crowded(self) -> CrowdedPixel {
 
 // Fails with the most crowded pixel, if its layers alone don't fit in the pool.
 pub fn draw(triangles: [Triangle], canvas: Canvas) -> Picture {
-  var pixels = List.filled(canvas.width * canvas.height, Pixel {}), splits = 0
-  everything = List.filled_by(triangles.size, id => u32(id))
-  for top in 0..canvas.height by canvas.tile_side {
-    band = Rect { ..canvas.bounds(), top, bottom: min(top + canvas.tile_side, canvas.height) }
-    var painter = Painter { triangles, canvas, band, pool: Pool(canvas.pool) }
-    painter.draw_band(everything, edit pixels[top * canvas.width..band.bottom * canvas.width])
-    splits += painter.splits
-  }
+  side = canvas.tile_side
+  all_ids = List.filled_by(triangles.size, id => u32(id))
+  bands =
+    bin(all_ids, canvas.height, side, id => (triangles[id].bounds.top, triangles[id].bounds.bottom))
+  tops = List.filled_by(bands.size + 1, index => min(index * side, canvas.height))
+  starts = tops.map(top => top * canvas.width)
 
-  picture = Picture { width: canvas.width, height: canvas.height, pixels, splits }
+  var pixels = List.filled(canvas.width * canvas.height, Pixel {})
+  splits = parallel.map_parts(edit pixels, starts, (index, edit part) => {
+    band = Rect { ..canvas.bounds(), top: tops[index], bottom: tops[index + 1] }
+    var painter = Painter { triangles, canvas, band, pool: Pool(canvas.pool) }
+    painter.draw_band(bands[index], edit part)
+    painter.splits
+  })
+
+  picture = Picture { width: canvas.width, height: canvas.height, pixels, splits: splits.sum() }
   worst = picture.most_crowded()
   if worst.layers > canvas.pool { fail worst }
   picture
+}
+
+// Cuts a length into steps of `side`, and lists for each the ids whose span of pixels touches it.
+fn bin(
+  ids: [u32],
+  length: Side,
+  side: Side,
+  span: fn(u32) -> (Position, Position),
+) -> List<List<u32>> {
+  var bins = List.filled(length.ceil_div(side), List<u32>())
+  for id in ids {
+    (start, end) = span(id)
+    for index in start / side..end.ceil_div(side) { bins[index].push(id) }
+  }
+
+  bins
 }
 
 // Draws a band, which is one row of tiles. Its methods take the ids of the triangles that may touch
@@ -66,9 +89,12 @@ type Painter {
 }
 
 fn Painter.draw_band(edit self, ids: [u32], edit pixels: [Pixel]) {
-  for left in 0..@canvas.width by @canvas.tile_side {
-    tile = Rect { ..@band, left, right: min(left + @canvas.tile_side, @canvas.width) }
-    @draw_tile(tile, @touching(tile, ids), edit pixels)
+  side = @canvas.tile_side
+  tiles =
+    bin(ids, @canvas.width, side, id => (@triangles[id].bounds.left, @triangles[id].bounds.right))
+  for index, tile_ids in tiles {
+    tile = Rect { ..@band, left: index * side, right: min((index + 1) * side, @canvas.width) }
+    @draw_tile(tile, tile_ids, edit pixels)
   }
 }
 
