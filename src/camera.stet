@@ -1,12 +1,13 @@
 // Turns a scene's faces into shaded triangles in the picture. The view has no perspective, so two
 // wells of one depth look equally long.
 import arrays
+import parallel
 import vectors { Vec3, is_finite, vec3 }
 import ./color
 import ./fragment { Paint }
 import ./raster { Point, Triangle }
 import ./rect { Rect }
-import ./scene { Place, Scene }
+import ./scene { Face, Place, Scene }
 
 // In degrees: the compass bearing on which the viewer stands, and how far above the horizon.
 pub data Viewpoint { bearing: F64, elevation: F64 }
@@ -27,6 +28,8 @@ const frame_share = 0.95
 
 // A unit vector in the picture's axes, to above the viewer's left shoulder.
 const toward_lamp: Point = vec3(-0.36, -0.48, -0.8)
+
+const faces_per_batch = 4096
 
 // Its three axes give pixels for each unit of the scene.
 type Camera { target: Place, center: Point, right: Vec3<F64>, down: Vec3<F64>, away: Vec3<F64> }
@@ -76,11 +79,17 @@ fn shade(paint: Paint, corners: [Point; 3]) -> Paint {
   fragment.paint(color.rgb(red, green, blue), paint.opacity())
 }
 
+fn Camera.triangle(self, face: Face, picture: Rect) -> Triangle? fails Unviewable {
+  corners = arrays.map(face.corners, corner => @project(corner))
+  if not corners.all(raster.is_in_reach) { fail :too_far(face.line) }
+  Triangle.of(corners, shade(face.paint, corners), picture)
+}
+
 pub fn project(scene: Scene, from: Viewpoint, picture: Rect) -> List<Triangle> fails Unviewable {
   camera = Camera(scene, from, picture)
-  scene.faces.filter_map(face => {
-    corners = arrays.map(face.corners, corner => camera.project(corner))
-    if not corners.all(raster.is_in_reach) { fail Unviewable.too_far(face.line) }
-    Triangle.of(corners, shade(face.paint, corners), picture)
+  batches = parallel.map(scene.faces.chunks(faces_per_batch).list(), faces => {
+    faces.filter_map(face => camera.triangle(face, picture))
   })
+
+  batches.join([])
 }

@@ -49,3 +49,9 @@ test "a frame that overflows a float is refused" {
   frame = each("-1e308 -1e308 -1e308 1e308 1e308 1e308", "0 0 0 1e-320 1e-320 1e-320")
   expect project(scene.parse("frame {frame}"), from_south, picture) fails :frame_out_of_range
 }
+
+test "no face is lost between batches" {
+  count = each(0, faces_per_batch, faces_per_batch + 1)
+  cube = cube_with("triangle clay 0 0 0  1 0 0  0 0 1\n".repeat(count))
+  expect project(cube, from_south, picture).size == count
+}

@@ -16,15 +16,16 @@ pub fn channels(color: Rgb) -> [u8; 3] {
 }
 
 // An amount of light has 24 bits, so that rounding doesn't show even under many faint layers.
+// Times an opacity, it still fits in a u32, which is quicker to divide than an Int.
 const max_level = 0xff_ffff
-type Level = Int where 0 <= it <= max_level
+type Level = u32 where it <= max_level
 
 // A color as amounts of light, which can be mixed in proportion, as sRGB's numbers can't.
 pub type Light { red: Level, green: Level, blue: Level }
 
 const level_of_channel: List<Level> = List.filled_by(256, channel => {
-  (colors.srgb_to_linear(F64(channel) / 255.0) * F64(max_level)).round()
-    .to_int_clamped(0, max_level)
+  level = colors.srgb_to_linear(F64(channel) / 255.0) * F64(max_level)
+  u32(level.round().to_int_clamped(0, max_level))
 })
 
 // The table that leads back to sRGB has one entry for this many levels, to fit in the cache.
