@@ -11,6 +11,31 @@ type Entry { fragment: Fragment, next: u32 }
 type Head { backdrop: Fragment, first: u32 = 0, size: u32 = 0 }
 
 pub type Pool { capacity: Capacity, entries: List<Entry>, heads: List<Head> = [] }
+  // The pool never holds more than it was made for.
+  claim @entries.size <= @capacity
+
+  // No list is broken.
+  claim every head in @heads { linked(@entries, head.first, head.size).size == head.size }
+
+// Follows links, each of which leads to an older entry.
+spec fn linked(entries: [Entry], at: Int, size: Int) -> [Fragment] {
+  if size <= 0 or at < 0 or at >= entries.size { return [] }
+  [entries[at].fragment] + linked(entries[..at], entries[at].next, size - 1)
+}
+
+spec fn Pool.layers(self, pixel: Int) -> [Fragment] {
+  head = @heads.get(pixel) else return []
+  linked(@entries, head.first, head.size)
+}
+
+// A list that's whole is the same list after more entries are added to the pool.
+proof fn newer_entries_keep_a_list(older: [Entry], entries: [Entry], at: Int, size: Int) {
+  require older.size <= entries.size, entries[..older.size] == older
+  require linked(older, at, size).size == size
+  claim linked(entries, at, size) == linked(older, at, size)
+
+  if size > 0 { prove entries[..at] == older[..at] }
+}
 
 // The entries are reserved and not filled in, so a large pool costs only as much as is used.
 pub fn Pool.new(capacity: Capacity) -> Pool {
@@ -28,6 +53,7 @@ pub fn Pool.start_tile(edit self, pixel_count: Size, background: Fragment) {
 // A tile's opaque fragments all come before its layers, so that a hidden layer never gets an entry.
 pub fn Pool.add_opaque(edit self, pixel: Size, fragment: Fragment) {
   require @entries.is_empty()
+  claim @backdrop(pixel) == min(old @backdrop(pixel), fragment)
 
   edit head = @heads[pixel]
   head.backdrop = min(head.backdrop, fragment)
@@ -35,6 +61,21 @@ pub fn Pool.add_opaque(edit self, pixel: Size, fragment: Fragment) {
 
 // Adds a translucent fragment, unless it's hidden. Returns false if the pool is exhausted.
 pub fn Pool.add_layer(edit self, pixel: Size, fragment: Fragment) -> Bool {
+  spec is_visible = fragment < (old @heads)[pixel].backdrop
+  claim result == (not is_visible or old @entries.size < @capacity)
+  claim @capacity == old @capacity
+
+  // A visible layer joins its pixel's list, and pushes out nothing there or anywhere else.
+  claim if result and is_visible {
+    @layers(pixel) == [fragment] + old @layers(pixel)
+  } else {
+    identical(self, old self)
+  }
+
+  claim every other in 0..@heads.size {
+    other == pixel or @layers(other) == (old self).layers(other)
+  }
+
   if @hides(pixel, fragment) { return true }
   if @entries.size == @capacity { return false }
 
@@ -42,6 +83,13 @@ pub fn Pool.add_layer(edit self, pixel: Size, fragment: Fragment) -> Bool {
   @entries.push(Entry { fragment, next: head.first })
   head.first = u32(@entries.size - 1)
   head.size += 1
+  prove @entries[..@entries.size - 1] == old @entries
+  prove every each in old @heads {
+    linked(@entries, each.first, each.size) == linked(old @entries, each.first, each.size)
+  } by {
+    newer_entries_keep_a_list(old @entries, @entries, each.first, each.size)
+  }
+
   true
 }
 
@@ -51,10 +99,21 @@ pub fn Pool.hides(self, pixel: Size, fragment: Fragment) -> Bool { fragment >= @
 
 // Puts a pixel's layers in place of what `layers` held, newest first.
 pub fn Pool.copy_layers(self, pixel: Size, edit layers: List<Fragment>) {
+  claim layers == @layers(pixel)
+
   head = @heads[pixel]
   var at = head.first
   layers.clear()
-  for _ in 0..head.size {
+  for done in 0..head.size {
+    invariant layers.size == done
+    invariant layers + linked(@entries, at, head.size - done) == @layers(pixel)
+
+    proof newer_entries_keep_a_list(
+      @entries[..at],
+      @entries,
+      @entries[at].next,
+      head.size - done - 1,
+    )
     layers.push(@entries[at].fragment)
     at = @entries[at].next
   }
