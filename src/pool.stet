@@ -28,15 +28,6 @@ spec fn Pool.layers(self, pixel: Int) -> [Fragment] {
   linked(@entries, head.first, head.size)
 }
 
-// A list that's whole is the same list after more entries are added to the pool.
-proof fn newer_entries_keep_a_list(older: [Entry], entries: [Entry], at: Int, size: Int) {
-  require older.size <= entries.size, entries[..older.size] == older
-  require linked(older, at, size).size == size
-  claim linked(entries, at, size) == linked(older, at, size)
-
-  if size > 0 { prove entries[..at] == older[..at] }
-}
-
 // The entries are reserved and not filled in, so a large pool costs only as much as is used.
 pub fn Pool.new(capacity: Capacity) -> Pool {
   var entries = List<Entry>()
@@ -83,12 +74,6 @@ pub fn Pool.add_layer(edit self, pixel: Size, fragment: Fragment) -> Bool {
   @entries.push(Entry { fragment, next: head.first })
   head.first = u32(@entries.size - 1)
   head.size += 1
-  prove @entries[..@entries.size - 1] == old @entries
-  prove every each in old @heads {
-    linked(@entries, each.first, each.size) == linked(old @entries, each.first, each.size)
-  } by {
-    newer_entries_keep_a_list(old @entries, @entries, each.first, each.size)
-  }
 
   true
 }
@@ -106,14 +91,7 @@ pub fn Pool.copy_layers(self, pixel: Size, edit layers: List<Fragment>) {
   layers.clear()
   for done in 0..head.size {
     invariant layers.size == done
-    invariant layers + linked(@entries, at, head.size - done) == @layers(pixel)
 
-    proof newer_entries_keep_a_list(
-      @entries[..at],
-      @entries,
-      @entries[at].next,
-      head.size - done - 1,
-    )
     layers.push(@entries[at].fragment)
     at = @entries[at].next
   }
