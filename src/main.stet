@@ -39,7 +39,7 @@ Draw is cli.Cli
 Sample is cli.Cli
 
 // Each case holds the message for the user.
-type Failure = cannot_draw(Text) | cannot_start(Text) | cannot_write(Text)
+type Failure = cannot_draw(Text) | bad_arguments(Text) | cannot_write(Text)
 
 fn render_scene(text: [u8], options: Draw) -> Picture fails Failure {
   parsed = scene.parse(text) catch e { fail :cannot_draw("{e}") }
@@ -58,34 +58,46 @@ fn render_scene(text: [u8], options: Draw) -> Picture fails Failure {
   }
 }
 
-// `is_within` also knows two spellings of a file that doesn't exist yet.
-fn refuse_clash(a: Path, b: Path, message: Str) fails Failure {
-  clashes = (io.is_same_file(a, b) or (io.is_within(a, b) and io.is_within(b, a))) catch e {
-    fail :cannot_start("{e}")
+fn find_clash(source: Path?, view: Path, map: Path) -> Text? {
+  if source is some(path) {
+    if io.is_same_file(path, view) { return "--view would overwrite the scene" }
+    if io.is_same_file(path, map) { return "--map would overwrite the scene" }
   }
 
-  if clashes { fail :cannot_start(message) }
+  // `is_within` also knows two spellings of a file that doesn't exist yet.
+  are_same = if io.exists(view) or io.exists(map) {
+    io.is_same_file(view, map)
+  } else {
+    io.is_within(view, map) and io.is_within(map, view)
+  }
+
+  if are_same { "--view and --map are the same file" } else { none }
+}
+
+fn refuse_clash(source: Path?, view: Path, map: Path) fails Failure {
+  clash = find_clash(source, view, map) catch e { fail :bad_arguments("{e}") }
+  if clash is some(message) { fail :bad_arguments(message) }
 }
 
 fn draw(source: Path?, options: Draw) fails Failure {
   (view, map) = (options.view.path(), options.map.path())
-  refuse_clash(view, map, "--view and --map are the same file")
-  if source is some(path) {
-    refuse_clash(path, view, "--view would overwrite the scene")
-    refuse_clash(path, map, "--map would overwrite the scene")
-  }
+  refuse_clash(source, view, map)
 
-  text = io.reader_or_stdin(source).read_all() catch e { fail :cannot_start("{e}") }
+  text = io.reader_or_stdin(source).read_all() catch e { fail :bad_arguments("{e}") }
   picture = render_scene(text, options)
   view_png = png.encode(picture.width, picture.height, at => picture.pixels[at].color)
   map_png = png.encode(picture.width, picture.height, at => crowding.map_color(picture.pixels[at]))
 
   io.save(view, view_png) catch e { fail :cannot_write("{e}") }
+
+  // One output may be a link to the other, which didn't exist until now.
+  refuse_clash(none, view, map)
   io.save(map, map_png) catch e {
     fail :cannot_write("the view was saved, but not the map: {e}")
   }
 
-  Console.print("Most crowded: {picture.most_crowded()}. Tiles split: {picture.splits}.")
+  summary = "Most crowded: {picture.most_crowded()}. Tiles split: {picture.splits}."
+  Log.line(system.unquoted_line(summary))
 }
 
 fn print_sample(options: Sample) fails Failure {
@@ -110,7 +122,7 @@ fn main() -> u8 {
   run(command) catch failure {
     return match failure {
       :cannot_draw(message) => report(1, message)
-      :cannot_start(message) => report(2, message)
+      :bad_arguments(message) => report(2, message)
       :cannot_write(message) => report(3, message)
     }
   }

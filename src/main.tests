@@ -29,7 +29,7 @@ fn expect_refusal(result: CommandResult, exit_code: u8, message: Str) {
 test "it writes the view and the map, from a file or from standard input" with scenarios {
   with_tool(() => {
     expect run_command("draw {each("scene", "-")} {outputs} {from_south}", input: layered)
-      == CommandResult { stdout: "Most crowded: pixel (1, 0) has 2 layers. Tiles split: 0.\n" }
+      == CommandResult { stderr: "Most crowded: pixel (1, 0) has 2 layers. Tiles split: 0.\n" }
 
     // Shading dims 255 to 229. Half of that light is 168, and a quarter of it is 122.
     view: [[u8; 3]; 2] = [[0, 168, 168], [122, 0, 168]]
@@ -44,7 +44,7 @@ test "a pool that's too small for one pixel is refused, with a size that works" 
     result = run_command("draw scene {outputs} {from_south} --pool 1")
     expect_refusal(result, 1, "pixel (1, 0) has 2 layers, so this view needs --pool 2 or more")
     expect run_command("draw scene {outputs} {from_south} --pool 2")
-      == CommandResult { stdout: "Most crowded: pixel (1, 0) has 2 layers. Tiles split: 3.\n" }
+      == CommandResult { stderr: "Most crowded: pixel (1, 0) has 2 layers. Tiles split: 3.\n" }
   })
 }
 

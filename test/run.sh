@@ -35,3 +35,14 @@ assert view == (b"\0" + left * 100 + right * 100) * 100
 assert left[0] > left[2] > 0 and right[2] > right[0] > 0
 assert rows("map.png") == (b"\0" + b"\x46\x10\x7a" * 200) * 100
 END
+
+# Pipes work at both ends, and the summary stays out of the picture.
+cat crossing.scene | "$PROGRAM" draw /dev/fd/3 --view /dev/stdout --map /dev/null \
+  --width 200 --height 100 --bearing 180 --elevation 0 3<&0 | cmp - view.png
+
+# The map doesn't replace the view through a link to a file that isn't there yet.
+ln -s new.png link.png
+code=0
+"$PROGRAM" draw crossing.scene --view link.png --map new.png 2> err || code=$?
+test "$code" = 2
+grep -q 'are the same file' err
