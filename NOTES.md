@@ -11,3 +11,14 @@
 4. A tile that exhausts the pool is split and redrawn, and looks just as it would have with room to spare.
 5. The pool never grows.
 6. Triangles that share an edge leave no crack and no doubled line between them.
+
+## Other rules
+- The view has no perspective. Each pixel is sampled once, at its center, so edges aren't smoothed.
+- A layer is a surface with one opacity, whatever the thickness behind it. A closed body counts as two layers, its front and its back.
+- Both sides of a triangle are drawn. A lamp above the viewer's left shoulder leaves each between half and all of its color.
+- The frame only aims the camera. Triangles outside it are drawn wherever they fall in the picture.
+- Depth is rounded to 1/1024 of a pixel's width. At one depth, the less opaque surface is in front, and then the one whose color is the lower number. So water that lies right on bedrock shows.
+- A scene is refused if a corner is more than 2,000,000 pixels from the picture's top left corner, across, down or in depth.
+- Each output is replaced whole, the view first. If the map then can't be saved, the new view stays, and the command fails.
+- An output that would overwrite the scene or the other output is refused.
+- A line on standard error gives the most crowded pixel, counted from (0, 0) at the top left, and the number of splits.
