@@ -1,6 +1,5 @@
 // Turns a scene's faces into shaded triangles in the picture. The view has no perspective, so two
 // wells of one depth look equally long.
-import arrays
 import parallel
 import vectors { Vec3, is_finite, vec3 }
 import ./color
@@ -74,13 +73,16 @@ fn shade(paint: Paint, corners: [Point; 3]) -> Paint {
 
   // Whole steps keep rounding noise from telling one plane's triangles apart.
   brightness = 128 + (128.0 * facing).round().to_int_clamped(0, 128)
-  [red, green, blue] =
-    arrays.map(color.channels(paint.color()), full => u8(full * brightness / 256))
-  fragment.paint(color.rgb(red, green, blue), paint.opacity())
+  [red, green, blue] = color.channels(paint.color())
+  dimmed = color.rgb(dim(red, brightness), dim(green, brightness), dim(blue, brightness))
+  fragment.paint(dimmed, paint.opacity())
 }
 
+fn dim(channel: u8, brightness: Int) -> u8 { u8(channel * brightness / 256) }
+
 fn Camera.triangle(self, face: Face, picture: Rect) -> Triangle? fails Unviewable {
-  corners = arrays.map(face.corners, corner => @project(corner))
+  [a, b, c] = face.corners
+  corners = [@project(a), @project(b), @project(c)]
   if not corners.all(raster.is_in_reach) { fail :too_far(face.line) }
   Triangle.of(corners, shade(face.paint, corners), picture)
 }

@@ -1,5 +1,4 @@
 // The map of crowded spots. Its scale is fixed, so that two maps can be compared.
-import arrays
 import ./color { Rgb }
 import ./render { Pixel }
 
@@ -19,9 +18,10 @@ const cut_color: Rgb = 0x00ffff
 
 // A line where a tile was split is only a tint, so the count still shows through it.
 pub fn map_color(pixel: Pixel) -> [u8; 3] {
-  plain = color.channels(heat(pixel.layers))
-  if not pixel.is_on_cut { return plain }
+  var channels = color.channels(heat(pixel.layers))
+  if pixel.is_on_cut {
+    for at, tint in color.channels(cut_color) { channels[at] = channels[at] / 2 + tint / 2 }
+  }
 
-  tint = color.channels(cut_color)
-  arrays.map([0, 1, 2], at => plain[at] / 2 + tint[at] / 2)
+  channels
 }

@@ -1,6 +1,5 @@
 // A slow, plain picture of what should be drawn, in exact arithmetic, for other tests to compare
 // with. It calls nothing of the program's.
-import arrays
 import colors
 import vectors { Vec3, vec3 }
 
@@ -11,6 +10,8 @@ pub const height = 9
 pub type Halves = Int where -4 <= it <= 26
 pub type Distance = Int where 0 <= it <= 3
 pub data Spot { x: Halves, y: Halves, z: Distance }
+
+pub fn three<T>(make: fn(Int) -> T) -> [T; 3] { [make(0), make(1), make(2)] }
 
 pub fn Spot.point(self) -> Vec3<F64> { vec3(F64(@x) / 2.0, F64(@y) / 2.0, F64(@z)) }
 
@@ -70,5 +71,5 @@ pub fn look(sheets: [Sheet], background: u32, column: Int, row: Int) -> Seen {
     if opacity > 0 { layers += 1 }
   }
 
-  Seen { color: arrays.map(light, level => 255.0 * colors.linear_to_srgb(level)), layers }
+  Seen { color: three(at => 255.0 * colors.linear_to_srgb(light[at])), layers }
 }

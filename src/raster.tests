@@ -1,7 +1,6 @@
-import arrays
 import random
 import vectors { vec3 }
-import ./model { Spot }
+import ./model { Spot, three }
 
 const picture = Rect { left: 0, top: 0, right: model.width, bottom: model.height }
 const gray = fragment.paint(0x808080, 128)
@@ -40,7 +39,7 @@ test "coverage and depth match the model" (corners: [Spot; 3]) {
     }
   }
 
-  expect fragments_of(arrays.map(corners, corner => corner.point())) == expected
+  expect fragments_of(three(at => corners[at].point())) == expected
 }
 
 fn on_slope(x: F64, y: F64) -> Point { vec3(x, y, 0.37 * x - 1.21 * y) }
@@ -74,7 +73,7 @@ test "a triangle that's seen edge on keeps to its corners' depths" {
 
 test "the order of a triangle's corners doesn't matter" (seed: u32) {
   var rng = random.new(seed)
-  [a, b, c] = arrays.map([0, 1, 2], _ => vec3(rng.float(), rng.float(), rng.float()).scale(11.0))
+  [a, b, c] = three(_ => vec3(rng.float(), rng.float(), rng.float()).scale(11.0))
   for other in [[a, c, b], [b, a, c], [b, c, a], [c, a, b], [c, b, a]] {
     expect Triangle.of(other, gray, picture) == Triangle.of([a, b, c], gray, picture)
   }

@@ -1,7 +1,6 @@
-import arrays
 import random
 import vectors { vec3 }
-import ./model { Sheet, Spot, Stuff }
+import ./model { Sheet, Spot, Stuff, three }
 
 type SmallSide = Int where 1 <= it <= 12
 type SmallPool = Int where 1 <= it <= 40
@@ -14,7 +13,7 @@ fn canvas_with(tile_side: Side, pool: Capacity) -> Canvas {
 
 fn triangles_of(sheets: [Sheet], further: F64 = 0.0) -> List<Triangle> {
   sheets.filter_map(sheet => {
-    corners = arrays.map(sheet.corners, spot => spot.point() + vec3(0.0, 0.0, further))
+    corners = three(at => sheet.corners[at].point() + vec3(0.0, 0.0, further))
     paint = fragment.paint(sheet.stuff.color, sheet.stuff.opacity)
     Triangle.of(corners, paint, canvas_with(1, 1).bounds())
   })
@@ -24,11 +23,7 @@ fn triangles_of(sheets: [Sheet], further: F64 = 0.0) -> List<Triangle> {
 fn scattered(seed: u32) -> List<Sheet> {
   var rng = random.new(seed)
   List.filled_by(rng.below(30), _ => Sheet {
-    corners: arrays.map([0; 3], _ => Spot {
-      x: rng.below(31) - 4,
-      y: rng.below(31) - 4,
-      z: rng.below(4),
-    }),
+    corners: three(_ => Spot { x: rng.below(31) - 4, y: rng.below(31) - 4, z: rng.below(4) }),
     stuff: Stuff.all[rng.below(if seed % 2 == 0 { Stuff.all.size } else { 5 })],
   })
 }
