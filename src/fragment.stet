@@ -39,17 +39,19 @@ pub fn Fragment.paint(self) -> Paint { Paint(u32(u64(self) % depth_step)) }
 
 // Sorts a pixel's layers, and blends them over the opaque surface that's behind them all.
 pub fn resolve(edit layers: [Fragment], backdrop: Fragment) -> Rgb {
+  claim result == blend((old layers).sorted(), backdrop)
+
   layers.sort()
-  blend(layers, Light.of(backdrop.paint().color())).to_rgb()
+  blend(layers, backdrop)
 }
 
-fn blend(nearest_first: [Fragment], backdrop: Light) -> Light {
-  var light = backdrop
+fn blend(nearest_first: [Fragment], backdrop: Fragment) -> Rgb {
+  var light = Light.of(backdrop.paint().color())
   for layer in reverse nearest_first {
     light = Light.of(layer.paint().color()).over(light, layer.paint().opacity())
   }
 
-  light
+  light.to_rgb()
 }
 
 pub proof fn nearer_is_in_front(near: Depth, far: Depth, a: Paint, b: Paint, background: Rgb) {
@@ -64,10 +66,9 @@ pub proof fn touching_an_opaque_surface_is_in_front(depth: Depth, water: Paint, 
   claim Fragment.at(depth, water) < Fragment.at(depth, rock)
 }
 
-// A pixel has the same color in whatever order its layers arrive.
-pub fn order_is_ignored(edit a: [Fragment], edit b: [Fragment], backdrop: Fragment) -> Bool {
-  proved require is_permutation(a, b)
-  claim result
+// With `resolve`'s claim, this gives a pixel the same color in whatever order its layers arrive.
+pub proof fn order_is_ignored(a: [Fragment], b: [Fragment], backdrop: Fragment) {
+  require is_permutation(a, b)
 
-  resolve(edit a, backdrop) == resolve(edit b, backdrop)
+  claim blend(a.sorted(), backdrop) == blend(b.sorted(), backdrop)
 }

@@ -13,6 +13,7 @@ type Head { backdrop: Fragment, first: u32 = 0, size: u32 = 0 }
 pub type Pool { capacity: Capacity, entries: List<Entry>, heads: List<Head> = [] }
   // The pool never holds more than it was made for.
   claim @entries.size <= @capacity
+  claim every method { @capacity == old @capacity }
 
   // No list is broken.
   claim every head in @heads { linked(@entries, head.first, head.size).size == head.size }
@@ -30,6 +31,8 @@ spec fn Pool.layers(self, pixel: Int) -> [Fragment] {
 
 // The entries are reserved and not filled in, so a large pool costs only as much as is used.
 pub fn Pool.new(capacity: Capacity) -> Pool {
+  claim result.capacity == capacity
+
   var entries = List<Entry>()
   entries.reserve(capacity)
   Pool { capacity, entries }
@@ -54,7 +57,6 @@ pub fn Pool.add_opaque(edit self, pixel: Size, fragment: Fragment) {
 pub fn Pool.add_layer(edit self, pixel: Size, fragment: Fragment) -> Bool {
   spec is_visible = fragment < (old @heads)[pixel].backdrop
   claim result == (not is_visible or old @entries.size < @capacity)
-  claim @capacity == old @capacity
 
   // A visible layer joins its pixel's list, and pushes out nothing there or anywhere else.
   claim if result and is_visible {
