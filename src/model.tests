@@ -73,3 +73,38 @@ pub fn look(sheets: [Sheet], background: u32, column: Int, row: Int) -> Seen {
 
   Seen { color: three(at => 255.0 * colors.linear_to_srgb(light[at])), layers }
 }
+
+// The number of tiles that were split, and the pixels that lie just past a cut.
+pub data Cuts { count: Int = 0, marked: Set<(Int, Int)> = Set() }
+
+// Works out the splits from each pixel's number of layers, which are listed a row at a time.
+pub fn cuts(layers: [Int], columns: Int, tile_side: Int, pool: Int) -> Cuts {
+  cells = List.filled_by(layers.size, at => Cell {
+    place: [at % columns, at / columns],
+    layers: layers[at],
+  })
+
+  var found = Cuts {}
+  for _, tile in cells.group_by(cell => (cell.place[0] / tile_side, cell.place[1] / tile_side)) {
+    found.split(tile, pool)
+  }
+
+  found
+}
+
+type Cell { place: [Int; 2], layers: Int }
+
+fn Cuts.split(edit self, tile: [Cell], pool: Int) {
+  if tile.size == 1 or tile.sum(cell => cell.layers) <= pool { return }
+
+  (first, last) = (tile[0].place, tile[tile.size - 1].place)
+  axis = if last[0] - first[0] > last[1] - first[1] { 0 } else { 1 }
+  middle = (first[axis] + last[axis] + 1) / 2
+  @count += 1
+  for cell in tile {
+    if cell.place[axis] == middle { @marked.add((cell.place[0], cell.place[1])) }
+  }
+
+  @split(tile.filter(cell => cell.place[axis] < middle), pool)
+  @split(tile.filter(cell => cell.place[axis] >= middle), pool)
+}

@@ -123,3 +123,39 @@ test "tiles are split down to single pixels, and no further" {
   expect draw(triangles, canvas_with(64, 2)).splits == 98
   expect draw(triangles, canvas_with(64, 1)) fails CrowdedPixel { x: 0, y: 0, layers: 2 }
 }
+
+test "every split is counted and marked, and no other" (
+  seed: u32,
+  tile_side: SmallSide,
+  least_pool: SmallPool,
+) {
+  sheets = scattered(seed)
+  layers = List.filled_by(model.width * model.height, at => {
+    model.look(sheets, background, at % model.width, at / model.width).layers
+  })
+
+  pool = max(least_pool, layers.max() else panic("there are pixels"))
+  expected = model.cuts(layers, model.width, tile_side, pool)
+  picture = draw(triangles_of(sheets), canvas_with(tile_side, pool))
+  expect picture.splits == expected.count
+  for at, pixel in picture.pixels {
+    expect pixel.is_on_cut == expected.marked.has((at % model.width, at / model.width))
+  }
+}
+
+test "level and upright cuts are both marked, and the splits of all bands add up" {
+  picture = draw(triangles_of(wall(:seawater, 0, 0)), canvas_with(6, 15))
+  marks = picture.pixels.map(pixel => if pixel.is_on_cut { "#" } else { "." })
+  expect picture.splits == 5
+  expect marks.chunks(model.width).map(row => row.join("")).join("\n") == """
+    ...#.......
+    ...#.......
+    ...#.......
+    ###########
+    ...#.......
+    ...#.......
+    ...#.......
+    ...#.......
+    ...#.......
+    """
+}
