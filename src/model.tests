@@ -52,13 +52,23 @@ pub table Stuff | color: u32 | opacity: u8 {
 pub data Sheet { corners: [Spot; 3], stuff: Stuff }
 pub data Seen { color: [F64; 3], layers: Int }
 
-// Follows a pixel's line of sight from the viewer, until something opaque stops it.
+// Rounding to a byte accounts for 0.5, and the table that leads back to sRGB for the rest.
+pub fn Seen.rounds_to(self, color: [u8; 3]) -> Bool {
+  every at in 0..3 { (F64(color[at]) - @color[at]).abs() <= 0.61 }
+}
+
 pub fn look(sheets: [Sheet], background: u32, column: Int, row: Int) -> Seen {
   hits = sheets.filter_map(sheet => {
     depth_at(sheet.corners, column, row)
       .map(depth => (depth, sheet.stuff.opacity, sheet.stuff.color))
   })
 
+  blend(hits, background)
+}
+
+// Follows a line of sight from the viewer, until something opaque stops it. A hit is a depth, an
+// opacity and a color.
+pub fn blend(hits: [(Int, u8, u32)], background: u32) -> Seen {
   var light = [0.0; 3], let_through = 1.0, layers = 0
   for (_, opacity, color) in hits.sorted() + [(0, 255, background)] {
     share = let_through * F64(opacity) / 255.0

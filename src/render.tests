@@ -62,11 +62,7 @@ test "it matches the model with any tiles and pool, or names the pool that it ne
       expect needed <= pool and picture.pixels.size == seen.size
       for at, pixel in picture.pixels {
         expect pixel.layers == seen[at].layers
-
-        // Rounding to a byte accounts for 0.5, and the table that leads back to sRGB for the rest.
-        for k in 0..3 {
-          expect (F64(pixel.color[k]) - seen[at].color[k]).abs() <= 0.61
-        }
+        expect seen[at].rounds_to(pixel.color)
       }
     }
   }
