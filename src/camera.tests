@@ -1,3 +1,5 @@
+import ./render
+
 const picture = Rect { left: 0, top: 0, right: 400, bottom: 200 }
 const from_south = Viewpoint { bearing: 180.0, elevation: 0.0 }
 
@@ -18,11 +20,18 @@ test "the compass and the horizon" {
 
   // From straight above, it's a map with north at the top.
   expect seen_at(place, 180.0, 90.0) == vec3(295.0, 81.0, -38.0)
+
+  // From straight below, what's higher is further away.
+  expect seen_at(place, 180.0, -90.0) == vec3(295.0, 119.0, 38.0)
 }
 
 test "exaggeration stretches only heights" {
   corner = Camera(cube_with("exaggerate 5"), from_south, picture).project(vec3(1.0, 1.0, 1.0))
   expect corner.map(n => n.round()) == vec3(219.0, 5.0, 19.0)
+
+  // From above, heights are depths.
+  above = Camera(cube_with("exaggerate 5"), Viewpoint { ..from_south, elevation: 90.0 }, picture)
+  expect above.project(vec3(1.0, 1.0, 1.0)).map(n => n.round()) == vec3(295.0, 5.0, -475.0)
 }
 
 test "the whole frame is in the picture, from anywhere" (bearing: u16, elevation: i8) {
@@ -54,4 +63,22 @@ test "no face is lost between batches" {
   count = each(0, faces_per_batch, faces_per_batch + 1)
   cube = cube_with("triangle clay 0 0 0  1 0 0  0 0 1\n".repeat(count))
   expect project(cube, from_south, picture).size == count
+}
+
+test "however fine a mesh is, it gives a pixel the same one layer" {
+  canvas = render.Canvas { width: 1, height: 1, background: 0, tile_side: 1, pool: 1 }
+
+  // The pixel is about 2 wide, so the finest cells are smaller than a step of the snapping grid.
+  side = 0.5.powi(each(0..10))
+  var mesh = ""
+  for row in -8..8 {
+    for column in -8..8 {
+      (west, bottom) = (F64(column) * side, F64(row) * side)
+      diagonal = "triangle clay {west} 0 {bottom}  {west + side} 0 {bottom + side}"
+      mesh.add("{diagonal}  {west} 0 {bottom + side}\n{diagonal}  {west + side} 0 {bottom}\n")
+    }
+  }
+
+  drawn = render.draw(project(cube_with(mesh), from_south, canvas.bounds()), canvas)
+  expect drawn.pixels == [render.Pixel { color: [131, 63, 0], layers: 1 }]
 }
