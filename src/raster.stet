@@ -2,6 +2,8 @@
 //
 // Both are worked out from the pixel's place in the whole picture, and never by stepping from a
 // neighbor, so neither depends on where a tile begins.
+part proofs/raster
+
 import vectors { Vec3, is_finite }
 import ./fragment { Depth, Fragment, Paint, max_depth }
 import ./rect { Position, Rect }
@@ -32,6 +34,8 @@ fn to_subpixel(pixels: F64) -> Subpixel {
 }
 
 fn center_of(pixel: Position) -> Int { pixel * subpixels + subpixels / 2 }
+
+spec fn grid_center(pixel: Int) -> Int { pixel * subpixels + subpixels / 2 }
 
 // The first pixel whose center is at or past a place on the grid.
 fn first_pixel_from(place: Subpixel) -> Int { (Int(place) - subpixels / 2).ceil_div(subpixels) }
@@ -95,6 +99,11 @@ pub fn top_down(take corners: [Point; 3]) -> [Point; 3] {
 // Returns none if the triangle is outside the picture, or lies between its rows or columns.
 pub fn Triangle.of(corners: [Point; 3], paint: Paint, picture: Rect) -> Triangle? {
   require corners.all(is_in_reach)
+  claim if result is some(triangle) { triangle.paint == paint }
+  claim every x: Int, y: Int {
+    (result is some(triangle) and triangle.covers(x, y))
+      == (picture.has(x, y) and encloses(corners, x, y))
+  }
 
   [a, b, c] = top_down(corners)
   (top, middle, bottom) = (snap(a), snap(b), snap(c))
@@ -102,6 +111,24 @@ pub fn Triangle.of(corners: [Point; 3], paint: Paint, picture: Rect) -> Triangle
   right = min(picture.right, first_pixel_from(max(top.x, max(middle.x, bottom.x))))
   first_row = max(picture.top, first_pixel_from(top.y))
   end_row = min(picture.bottom, first_pixel_from(bottom.y))
+  prove a.y <= b.y <= c.y
+  prove top.y <= middle.y <= bottom.y by {
+    snapping_keeps_order(a.y, b.y)
+    snapping_keeps_order(b.y, c.y)
+  }
+
+  prove every x: Int, y: Int {
+    encloses(corners, x, y) == is_inside(top, middle, bottom, x, y)
+  }
+
+  prove every x: Int, y: Int {
+    if picture.has(x, y) and is_inside(top, middle, bottom, x, y) {
+      left <= x < right and first_row <= y < end_row
+    }
+  } by {
+    inside_is_between_the_corners(top, middle, bottom, x, y)
+  }
+
   if left >= right or first_row >= end_row { return none }
 
   bounds = Rect { left, top: first_row, right, bottom: end_row }
@@ -111,41 +138,88 @@ pub fn Triangle.of(corners: [Point; 3], paint: Paint, picture: Rect) -> Triangle
 // The first column whose center is on an edge or to its right, at a height on the grid.
 fn first_column_from(upper: Corner, lower: Corner, y: Int) -> Int {
   require upper.y <= y < lower.y
-  claim is_on_or_right_of(upper, lower, result, y)
-  claim not is_on_or_right_of(upper, lower, result - 1, y)
+  claim every column: Int {
+    is_on_or_right_of(upper, lower, column, y) == (column >= result)
+  }
 
   (run, drop) = (Int(lower.x) - upper.x, Int(lower.y) - upper.y)
   ((Int(upper.x) - subpixels / 2) * drop + (y - upper.y) * run).ceil_div(drop * subpixels)
 }
 
 spec fn is_on_or_right_of(upper: Corner, lower: Corner, column: Int, y: Int) -> Bool {
-  x = column * subpixels + subpixels / 2
+  x = grid_center(column)
   (x - upper.x) * (lower.y - upper.y) >= (y - upper.y) * (lower.x - upper.x)
 }
 
-// Visits each pixel of the tile whose center the triangle covers, for as long as `visit` returns
-// true, and returns whether it always did. A center on a top or left edge is covered, and one on a
-// bottom or right edge is left to the neighbor.
-pub inline fn Triangle.each_fragment(
-  self,
-  tile: Rect,
-  visit: fn(Position, Position, Fragment) -> Bool,
-) -> Bool {
-  for y in max(tile.top, @bounds.top)..min(tile.bottom, @bounds.bottom) {
-    center = center_of(y)
-    long_side = first_column_from(@top, @bottom, center)
-    short_side = if center < @middle.y {
-      first_column_from(@top, @middle, center)
-    } else {
-      first_column_from(@middle, @bottom, center)
-    }
+// Whether an edge crosses a pixel's row at its center, or to the left of that. It's the same for
+// both triangles that share the edge, whichever end they name first.
+spec fn is_past(a: Corner, b: Corner, column: Int, row: Int) -> Bool {
+  y = grid_center(row)
+  (a.y <= y < b.y and is_on_or_right_of(a, b, column, y))
+    or (b.y <= y < a.y and is_on_or_right_of(b, a, column, y))
+}
 
-    start = max(tile.left, min(long_side, short_side))
-    end = min(tile.right, max(long_side, short_side))
-    for x in start..end {
-      if not visit(x, y, Fragment.at(@depth.at(x, y), @paint)) { return false }
-    }
+// A center is inside a triangle if it's past an odd number of its edges. So one on a top or left
+// edge is inside, and one on a bottom or right edge is left to the neighbor.
+spec fn is_inside(a: Corner, b: Corner, c: Corner, x: Int, y: Int) -> Bool {
+  (is_past(a, b, x, y) != is_past(b, c, x, y)) != is_past(c, a, x, y)
+}
+
+pub spec fn encloses(corners: [Point; 3], x: Int, y: Int) -> Bool {
+  is_inside(snap(corners[0]), snap(corners[1]), snap(corners[2]), x, y)
+}
+
+pub spec fn Triangle.covers(self, x: Int, y: Int) -> Bool {
+  opaque
+
+  claim if result { @bounds.has(x, y) }
+
+  @bounds.has(x, y) and is_inside(@top, @middle, @bottom, x, y)
+}
+
+// The first of a tile's columns that the triangle covers in a row, and the one after the last.
+pub inline fn Triangle.span(self, tile: Rect, y: Position) -> (Int, Int) {
+  require @bounds.top <= y < @bounds.bottom
+  claim tile.left <= result.0 and result.1 <= tile.right
+  claim every x in tile.left..tile.right { @covers(x, y) == (result.0 <= x < result.1) }
+
+  center = center_of(y)
+  long_side = first_column_from(@top, @bottom, center)
+  short_side = if center < @middle.y {
+    first_column_from(@top, @middle, center)
+  } else {
+    first_column_from(@middle, @bottom, center)
   }
 
-  true
+  start = max(max(tile.left, @bounds.left), min(long_side, short_side))
+  end = min(min(tile.right, @bounds.right), max(long_side, short_side))
+  (start, end)
+}
+
+pub inline fn Triangle.fragment_at(self, x: Position, y: Position) -> Fragment {
+  claim result.paint() == @paint
+
+  Fragment.at(@depth.at(x, y), @paint)
+}
+
+// Twice the area of a, b and a place on the grid, which is positive if they go clockwise.
+spec fn turn(a: Corner, b: Corner, x: Int, y: Int) -> Int {
+  (b.x - a.x) * (y - a.y) - (b.y - a.y) * (x - a.x)
+}
+
+// Two triangles on opposite sides of the edge from a to c cover each pixel inside their outline
+// exactly once, and no other.
+pub proof fn shared_edge_is_seamless(a: Point, b: Point, c: Point, d: Point, x: Int, y: Int) {
+  spec (p, q, r, s) = (snap(a), snap(b), snap(c), snap(d))
+
+  require turn(p, r, q.x, q.y) <= 0, turn(p, r, s.x, s.y) >= 0
+
+  spec is_in_outline =
+    (is_past(p, q, x, y) != is_past(q, r, x, y)) != (is_past(r, s, x, y) != is_past(s, p, x, y))
+  claim Int(encloses([a, b, c], x, y)) + Int(encloses([a, c, d], x, y)) == Int(is_in_outline)
+
+  if is_inside(r, p, q, x, y) and is_inside(p, r, s, x, y) {
+    inside_is_on_the_inner_side(r, p, q, x, y)
+    inside_is_on_the_inner_side(p, r, s, x, y)
+  }
 }

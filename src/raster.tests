@@ -8,10 +8,10 @@ const gray = fragment.paint(0x808080, 128)
 fn fragments_of(corners: [Point; 3]) -> List<(Int, Int, Fragment)> {
   var found = List<(Int, Int, Fragment)>()
   triangle = Triangle.of(corners, gray, picture) else return found
-  _ = triangle.each_fragment(picture, (x, y, each) => {
-    found.push((x, y, each))
-    true
-  })
+  for y in triangle.bounds.top..triangle.bounds.bottom {
+    (start, end) = triangle.span(picture, y)
+    for x in start..end { found.push((x, y, triangle.fragment_at(x, y))) }
+  }
 
   found
 }

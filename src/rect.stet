@@ -43,4 +43,4 @@ pub fn Rect.halves(self) -> (Rect, Rect)? {
   }
 }
 
-spec fn Rect.has(self, x: Int, y: Int) -> Bool { @left <= x < @right and @top <= y < @bottom }
+pub spec fn Rect.has(self, x: Int, y: Int) -> Bool { @left <= x < @right and @top <= y < @bottom }

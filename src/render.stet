@@ -119,20 +119,33 @@ fn Painter.draw_tile(edit self, tile: Rect, ids: [u32], edit pixels: [Pixel]) {
 fn Painter.fill_pool(edit self, tile: Rect, ids: [u32]) -> Bool {
   @pool.start_tile(tile.area(), Fragment.background(@canvas.background))
   for id in ids {
-    if not @triangles[id].paint.is_opaque() { continue }
-    _ = @triangles[id].each_fragment(tile, (x, y, surface) => {
-      @pool.add_opaque(index_in(tile, x, y), surface)
-      true
-    })
+    if @triangles[id].paint.is_opaque() { add_opaque(edit @pool, tile, @triangles[id]) }
   }
 
   for id in ids {
     if not @triangles[id].paint.is_translucent() { continue }
-    fits = @triangles[id].each_fragment(tile, (x, y, layer) => {
-      @pool.add_layer(index_in(tile, x, y), layer)
-    })
+    if not add_translucent(edit @pool, tile, @triangles[id]) { return false }
+  }
 
-    if not fits { return false }
+  true
+}
+
+inline fn add_opaque(edit pool: Pool, tile: Rect, triangle: Triangle) {
+  for y in max(tile.top, triangle.bounds.top)..min(tile.bottom, triangle.bounds.bottom) {
+    (start, end) = triangle.span(tile, y)
+    for x in start..end {
+      pool.add_opaque(index_in(tile, x, y), triangle.fragment_at(x, y))
+    }
+  }
+}
+
+// Returns false if the pool is exhausted.
+inline fn add_translucent(edit pool: Pool, tile: Rect, triangle: Triangle) -> Bool {
+  for y in max(tile.top, triangle.bounds.top)..min(tile.bottom, triangle.bounds.bottom) {
+    (start, end) = triangle.span(tile, y)
+    for x in start..end {
+      if not pool.add_layer(index_in(tile, x, y), triangle.fragment_at(x, y)) { return false }
+    }
   }
 
   true
@@ -154,11 +167,10 @@ fn Painter.resolve(edit self, tile: Rect, edit pixels: [Pixel]) {
 fn Painter.count_layers(self, tile: Rect, ids: [u32]) -> u32 {
   var count = u32(0)
   for id in ids {
-    if not @triangles[id].paint.is_translucent() { continue }
-    _ = @triangles[id].each_fragment(tile, (_, _, layer) => {
-      if not @pool.hides(0, layer) { count += 1 }
-      true
-    })
+    triangle = @triangles[id]
+    if not (triangle.paint.is_translucent() and triangle.bounds.overlaps(tile)) { continue }
+    (start, end) = triangle.span(tile, tile.top)
+    if start < end and not @pool.hides(0, triangle.fragment_at(tile.left, tile.top)) { count += 1 }
   }
 
   count
