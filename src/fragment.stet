@@ -39,19 +39,36 @@ pub fn Fragment.paint(self) -> Paint { Paint(u32(u64(self) % depth_step)) }
 
 // Sorts a pixel's layers, and blends them over the opaque surface that's behind them all.
 pub fn resolve(edit layers: [Fragment], backdrop: Fragment) -> Rgb {
-  claim result == blend((old layers).sorted(), backdrop)
+  claim result == blended(old layers, backdrop)
 
   layers.sort()
   blend(layers, backdrop)
 }
 
 fn blend(nearest_first: [Fragment], backdrop: Fragment) -> Rgb {
+  claim result == light_through(nearest_first, backdrop).to_rgb()
+
   var light = Light.of(backdrop.paint().color())
-  for layer in reverse nearest_first {
+  for at, layer in reverse nearest_first {
+    invariant light == light_through(nearest_first[at..], backdrop)
+
     light = Light.of(layer.paint().color()).over(light, layer.paint().opacity())
   }
 
   light.to_rgb()
+}
+
+pub spec fn blended(layers: [Fragment], backdrop: Fragment) -> Rgb {
+  opaque
+
+  if layers.size > Size.max_items() { return 0 }  // No real list is this long.
+  light_through(layers.sorted(), backdrop).to_rgb()
+}
+
+spec fn light_through(nearest_first: [Fragment], backdrop: Fragment) -> Light {
+  front = nearest_first.first() else return Light.of(backdrop.paint().color())
+  behind = light_through(nearest_first[1..], backdrop)
+  Light.of(front.paint().color()).over(behind, front.paint().opacity())
 }
 
 pub proof fn nearer_is_in_front(near: Depth, far: Depth, a: Paint, b: Paint, background: Rgb) {
@@ -70,5 +87,5 @@ pub proof fn touching_an_opaque_surface_is_in_front(depth: Depth, water: Paint, 
 pub proof fn order_is_ignored(a: [Fragment], b: [Fragment], backdrop: Fragment) {
   require is_permutation(a, b)
 
-  claim blend(a.sorted(), backdrop) == blend(b.sorted(), backdrop)
+  claim blended(a, backdrop) == blended(b, backdrop)
 }
