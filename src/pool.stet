@@ -10,7 +10,7 @@ type Entry { fragment: Fragment, next: u32 }
 // The list ends after `size` entries.
 type Head { backdrop: Fragment, first: u32 = 0, size: u32 = 0 }
 
-pub type Pool { capacity: Capacity, entries: List<Entry>, heads: List<Head> = [] }
+pub type Pool { pub readonly capacity: Capacity, entries: List<Entry>, heads: List<Head> = [] }
   // The pool never holds more than it was made for.
   claim @entries.size <= @capacity
   claim every method { @capacity == old @capacity }
@@ -18,15 +18,42 @@ pub type Pool { capacity: Capacity, entries: List<Entry>, heads: List<Head> = []
   // No list is broken.
   claim every head in @heads { linked(@entries, head.first, head.size).size == head.size }
 
+  // No entry is wasted.
+  claim @entries.size == @heads.sum(head => head.size)
+
 // Follows links, each of which leads to an older entry.
 spec fn linked(entries: [Entry], at: Int, size: Int) -> [Fragment] {
   if size <= 0 or at < 0 or at >= entries.size { return [] }
   [entries[at].fragment] + linked(entries[..at], entries[at].next, size - 1)
 }
 
-spec fn Pool.layers(self, pixel: Int) -> [Fragment] {
+pub spec fn Pool.layers(self, pixel: Int) -> [Fragment] {
+  opaque
+
   head = @heads.get(pixel) else return []
   linked(@entries, head.first, head.size)
+}
+
+pub spec fn Pool.backdrops(self) -> [Fragment] {
+  opaque
+
+  @heads.map(head => head.backdrop)
+}
+
+pub spec fn Pool.used(self) -> Int { @entries.size }
+
+pub proof fn lists_add_up(pool: Pool) {
+  claim pool.used() == range_list(0, pool.backdrops().size).sum(pixel => pool.layers(pixel).size)
+  claim if pool.used() == 0 {
+    every pixel: Int { pool.layers(pixel).size == 0 }
+  }
+
+  prove pool.backdrops().size == pool.heads.size
+  prove every pixel, head in pool.heads { pool.layers(pixel).size == head.size }
+  prove every count in 0..=pool.heads.size {
+    pool.heads[..count].sum(head => head.size)
+      == range_list(0, count).sum(pixel => pool.layers(pixel).size)
+  }
 }
 
 // The entries are reserved and not filled in, so a large pool costs only as much as is used.
@@ -39,6 +66,10 @@ pub fn Pool.new(capacity: Capacity) -> Pool {
 }
 
 pub fn Pool.start_tile(edit self, pixel_count: Size, background: Fragment) {
+  // Nothing is left of the tile before.
+  claim @used() == 0 and @backdrops().size == pixel_count
+  claim every backdrop in @backdrops() { backdrop == background }
+
   @entries.clear()
   @heads.clear()
   @heads.grow_to(pixel_count, Head { backdrop: background })
@@ -47,7 +78,9 @@ pub fn Pool.start_tile(edit self, pixel_count: Size, background: Fragment) {
 // A tile's opaque fragments all come before its layers, so that a hidden layer never gets an entry.
 pub fn Pool.add_opaque(edit self, pixel: Size, fragment: Fragment) {
   require @entries.is_empty()
-  claim @backdrop(pixel) == min(old @backdrop(pixel), fragment)
+  claim @used() == 0
+  claim @backdrops()
+    == (old @backdrops()).with_item_at(pixel, min((old @backdrops())[pixel], fragment))
 
   edit head = @heads[pixel]
   head.backdrop = min(head.backdrop, fragment)
@@ -55,8 +88,9 @@ pub fn Pool.add_opaque(edit self, pixel: Size, fragment: Fragment) {
 
 // Adds a translucent fragment, unless it's hidden. Returns false if the pool is exhausted.
 pub fn Pool.add_layer(edit self, pixel: Size, fragment: Fragment) -> Bool {
-  spec is_visible = fragment < (old @heads)[pixel].backdrop
-  claim result == (not is_visible or old @entries.size < @capacity)
+  spec is_visible = fragment < (old @backdrops())[pixel]
+  claim result == (not is_visible or old @used() < @capacity)
+  claim @backdrops() == old @backdrops()
 
   // A visible layer joins its pixel's list, and pushes out nothing there or anywhere else.
   claim if result and is_visible {
@@ -80,7 +114,11 @@ pub fn Pool.add_layer(edit self, pixel: Size, fragment: Fragment) -> Bool {
   true
 }
 
-pub fn Pool.backdrop(self, pixel: Size) -> Fragment { @heads[pixel].backdrop }
+pub fn Pool.backdrop(self, pixel: Size) -> Fragment {
+  claim result == @backdrops()[pixel]
+
+  @heads[pixel].backdrop
+}
 
 pub fn Pool.hides(self, pixel: Size, fragment: Fragment) -> Bool { fragment >= @backdrop(pixel) }
 

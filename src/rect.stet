@@ -13,6 +13,33 @@ pub fn Rect.width(self) -> Position { @right - @left }
 pub fn Rect.height(self) -> Position { @bottom - @top }
 pub fn Rect.area(self) -> Size { @width() * @height() }
 
+// A pixel's index, counting along the rows from the top left.
+pub fn Rect.index_of(self, x: Position, y: Position) -> Size {
+  proved require @has(x, y)
+  claim result < @area() and @x_at(result) == x and @y_at(result) == y
+  claim every index in 0..@area() {
+    if @x_at(index) == x and @y_at(index) == y { index == result }
+  }
+
+  (y - @top) * @width() + x - @left
+}
+
+pub spec fn Rect.x_at(self, index: Int) -> Int {
+  opaque
+
+  claim @left <= result < @right
+
+  @left + index.floor_mod(@width())
+}
+
+pub spec fn Rect.y_at(self, index: Int) -> Int {
+  opaque
+
+  claim if 0 <= index < @area() { @top <= result < @bottom }
+
+  @top + index.floor_div(@width())
+}
+
 pub fn Rect.overlaps(self, other: Rect) -> Bool {
   claim every x: Int, y: Int {
     if @has(x, y) and other.has(x, y) { result }

@@ -1,6 +1,7 @@
 // Draws triangles a tile at a time, and splits any tile that exhausts the pool.
 import parallel
 import ./color { Rgb }
+import ./filling
 import ./fragment { Fragment }
 import ./pool { Capacity, Pool }
 import ./raster { Triangle }
@@ -103,7 +104,7 @@ fn Painter.touching(self, tile: Rect, ids: [u32]) -> List<u32> {
 }
 
 fn Painter.draw_tile(edit self, tile: Rect, ids: [u32], edit pixels: [Pixel]) {
-  if @fill_pool(tile, ids) {
+  if filling.fill(edit @pool, tile, @triangles, ids, @canvas.background) {
     @resolve(tile, edit pixels)
   } else if tile.halves() is some((first, second)) {
     @splits += 1
@@ -111,79 +112,27 @@ fn Painter.draw_tile(edit self, tile: Rect, ids: [u32], edit pixels: [Pixel]) {
     for half in [first, second] { @draw_tile(half, @touching(half, ids), edit pixels) }
   } else {
     // `draw` will fail, once it knows how large a pool the whole picture needs.
-    pixels[index_in(@band, tile.left, tile.top)].layers = @count_layers(tile, ids)
+    pixels[@band.index_of(tile.left, tile.top)].layers =
+      filling.count_layers(tile, @triangles, ids, @pool.backdrop(0))
   }
-}
-
-// Returns false if the tile's visible layers don't all fit.
-fn Painter.fill_pool(edit self, tile: Rect, ids: [u32]) -> Bool {
-  @pool.start_tile(tile.area(), Fragment.background(@canvas.background))
-  for id in ids {
-    if @triangles[id].paint.is_opaque() { add_opaque(edit @pool, tile, @triangles[id]) }
-  }
-
-  for id in ids {
-    if not @triangles[id].paint.is_translucent() { continue }
-    if not add_translucent(edit @pool, tile, @triangles[id]) { return false }
-  }
-
-  true
-}
-
-inline fn add_opaque(edit pool: Pool, tile: Rect, triangle: Triangle) {
-  for y in max(tile.top, triangle.bounds.top)..min(tile.bottom, triangle.bounds.bottom) {
-    (start, end) = triangle.span(tile, y)
-    for x in start..end {
-      pool.add_opaque(index_in(tile, x, y), triangle.fragment_at(x, y))
-    }
-  }
-}
-
-// Returns false if the pool is exhausted.
-inline fn add_translucent(edit pool: Pool, tile: Rect, triangle: Triangle) -> Bool {
-  for y in max(tile.top, triangle.bounds.top)..min(tile.bottom, triangle.bounds.bottom) {
-    (start, end) = triangle.span(tile, y)
-    for x in start..end {
-      if not pool.add_layer(index_in(tile, x, y), triangle.fragment_at(x, y)) { return false }
-    }
-  }
-
-  true
 }
 
 fn Painter.resolve(edit self, tile: Rect, edit pixels: [Pixel]) {
   for y in tile.top..tile.bottom {
     for x in tile.left..tile.right {
-      at = index_in(tile, x, y)
+      at = tile.index_of(x, y)
       @pool.copy_layers(at, edit @layers)
-      edit pixel = pixels[index_in(@band, x, y)]
+      edit pixel = pixels[@band.index_of(x, y)]
       pixel.layers = u32(@layers.size)
       pixel.color = color.channels(fragment.resolve(edit @layers, @pool.backdrop(at)))
     }
   }
 }
 
-// Counts the layers of a tile of one pixel, whose backdrop is already in the pool.
-fn Painter.count_layers(self, tile: Rect, ids: [u32]) -> u32 {
-  var count = u32(0)
-  for id in ids {
-    triangle = @triangles[id]
-    if not (triangle.paint.is_translucent() and triangle.bounds.overlaps(tile)) { continue }
-    (start, end) = triangle.span(tile, tile.top)
-    if start < end and not @pool.hides(0, triangle.fragment_at(tile.left, tile.top)) { count += 1 }
-  }
-
-  count
-}
-
 fn Painter.mark_cut(self, first: Rect, second: Rect, edit pixels: [Pixel]) {
   for y in second.top..min(first.bottom + 1, second.bottom) {
     for x in second.left..min(first.right + 1, second.right) {
-      pixels[index_in(@band, x, y)].is_on_cut = true
+      pixels[@band.index_of(x, y)].is_on_cut = true
     }
   }
-}
-
-fn index_in(area: Rect, x: Position, y: Position) -> Size {
-  (y - area.top) * area.width() + x - area.left
 }

@@ -3,6 +3,7 @@
 import ./color { Rgb }
 import ./fragment { Fragment }
 import ./raster { Triangle }
+import ./rect { Rect }
 
 // A pixel's color, and how many translucent layers show there.
 pub spec data Seen { color: Rgb, layers: Int }
@@ -13,6 +14,14 @@ pub spec fn seen(triangles: [Triangle], background: Rgb, x: Int, y: Int) -> Seen
   backdrop = nearest_opaque(hits(triangles, x, y), background)
   layers = in_front_of(hits(triangles, x, y), backdrop)
   Seen { color: fragment.blended(layers, backdrop), layers: layers.size }
+}
+
+// How many entries a tile needs.
+pub spec fn layers_in(triangles: [Triangle], background: Rgb, tile: Rect) -> Int {
+  opaque
+
+  range_list(0, tile.area())
+    .sum(at => seen(triangles, background, tile.x_at(at), tile.y_at(at)).layers)
 }
 
 // A triangle's fragment at a pixel, if it has one.
