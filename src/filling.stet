@@ -43,7 +43,7 @@ pub fn fill(
   claim pool.capacity == old pool.capacity
   claim result == (layers_in(triangles, background, tile) <= pool.capacity)
   claim if result { holds(pool, tile, triangles, background) }
-  claim are_backdrops(pool.backdrops(), tile, triangles, ids, background)
+  claim pool.backdrops().first() == nearest_opaque(hits(triangles, tile.left, tile.top), background)
 
   pool.start_tile(tile.area(), Fragment.background(background))
   for done, id in ids {
@@ -63,6 +63,8 @@ pub fn fill(
 
   spec backdrops = pool.backdrops()
   prove are_backdrops(backdrops, tile, triangles, ids, background)
+  prove tile.x_at(0) == tile.left and tile.y_at(0) == tile.top
+  prove backdrops.first() == nearest_opaque(hits(triangles, tile.left, tile.top), background)
   proof lists_add_up(pool)
   for done, id in ids {
     invariant pool.backdrops() == backdrops and pool.capacity == old pool.capacity

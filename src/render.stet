@@ -1,11 +1,14 @@
 // Draws triangles a tile at a time, and splits any tile that exhausts the pool.
+part proofs/render
+
 import parallel
 import ./color { Rgb }
-import ./filling
+import ./filling { hits_of, lists_all }
 import ./fragment { Fragment }
 import ./pool { Capacity, Pool }
 import ./raster { Triangle }
 import ./rect { Position, Rect }
+import ./sight
 
 pub type Side = Int where 1 <= it <= rect.max_side
 
@@ -100,38 +103,96 @@ fn Painter.draw_band(edit self, ids: [u32], edit pixels: [Pixel]) {
 }
 
 fn Painter.touching(self, tile: Rect, ids: [u32]) -> List<u32> {
-  ids.filter(id => @triangles[id].bounds.overlaps(tile))
+  claim every x: Int, y: Int {
+    if tile.has(x, y) {
+      hits_of(@triangles, result, x, y) == hits_of(@triangles, ids, x, y)
+    }
+  }
+
+  kept = ids.filter(id => @triangles[id].bounds.overlaps(tile))
+  prove kept == ids.filter(id => touches(@triangles, id, tile))
+  prove every x: Int, y: Int {
+    if tile.has(x, y) {
+      hits_of(@triangles, kept, x, y) == hits_of(@triangles, ids, x, y)
+    }
+  } by {
+    only_touching_hit(@triangles, ids, tile, x, y)
+  }
+
+  kept
 }
 
 fn Painter.draw_tile(edit self, tile: Rect, ids: [u32], edit pixels: [Pixel]) {
+  proved require @band.contains(tile)
+    and pixels.size == @band.area()
+    and @pool.capacity == @canvas.pool
+  proved require lists_all(@triangles, ids, tile)
+  claim identical(@triangles, old @triangles) and @canvas == old @canvas and @band == old @band
+  claim @pool.capacity == @canvas.pool
+  claim is_drawn(old pixels, pixels, @band, tile, @triangles, @canvas)
+
   if filling.fill(edit @pool, tile, @triangles, ids, @canvas.background) {
     @resolve(tile, edit pixels)
+    proof whole_tile_is_drawn(old pixels, pixels, @band, tile, @triangles, @canvas)
   } else if tile.halves() is some((first, second)) {
     @splits += 1
     @mark_cut(first, second, edit pixels)
-    for half in [first, second] { @draw_tile(half, @touching(half, ids), edit pixels) }
+    spec marked = pixels
+    @draw_tile(first, @touching(first, ids), edit pixels)
+    spec halfway = pixels
+    @draw_tile(second, @touching(second, ids), edit pixels)
+    proof halves_are_drawn(old pixels, marked, halfway, pixels, @band, tile, @triangles, @canvas)
   } else {
     // `draw` will fail, once it knows how large a pool the whole picture needs.
-    pixels[@band.index_of(tile.left, tile.top)].layers =
-      filling.count_layers(tile, @triangles, ids, @pool.backdrop(0))
+    count = filling.count_layers(tile, @triangles, ids, @pool.backdrop(0))
+    proof one_pixel(@triangles, @canvas.background, tile)
+    prove count == sight.seen(@triangles, @canvas.background, tile.left, tile.top).layers
+    pixels[@band.index_of(tile.left, tile.top)].layers = count
   }
 }
 
 fn Painter.resolve(edit self, tile: Rect, edit pixels: [Pixel]) {
+  proved require @band.contains(tile) and pixels.size == @band.area()
+  proved require filling.holds(@pool, tile, @triangles, @canvas.background)
+  claim is_resolved_up_to(
+    old pixels,
+    pixels,
+    @band,
+    tile,
+    @triangles,
+    @canvas,
+    tile.left,
+    tile.bottom,
+  )
+
   for y in tile.top..tile.bottom {
+    invariant is_resolved_up_to(old pixels, pixels, @band, tile, @triangles, @canvas, tile.left, y)
+
     for x in tile.left..tile.right {
+      invariant is_resolved_up_to(old pixels, pixels, @band, tile, @triangles, @canvas, x, y)
+
       at = tile.index_of(x, y)
       @pool.copy_layers(at, edit @layers)
       edit pixel = pixels[@band.index_of(x, y)]
       pixel.layers = u32(@layers.size)
       pixel.color = color.channels(fragment.resolve(edit @layers, @pool.backdrop(at)))
+      prove shows(pixel, @triangles, @canvas, x, y)
     }
   }
 }
 
 fn Painter.mark_cut(self, first: Rect, second: Rect, edit pixels: [Pixel]) {
+  proved require are_side_by_side(first, second)
+    and @band.contains(second)
+    and pixels.size == @band.area()
+  claim is_marked_up_to(old pixels, pixels, @band, first, second, second.left, second.bottom)
+
   for y in second.top..min(first.bottom + 1, second.bottom) {
+    invariant is_marked_up_to(old pixels, pixels, @band, first, second, second.left, y)
+
     for x in second.left..min(first.right + 1, second.right) {
+      invariant is_marked_up_to(old pixels, pixels, @band, first, second, x, y)
+
       pixels[@band.index_of(x, y)].is_on_cut = true
     }
   }

@@ -24,6 +24,28 @@ pub spec fn layers_in(triangles: [Triangle], background: Rgb, tile: Rect) -> Int
     .sum(at => seen(triangles, background, tile.x_at(at), tile.y_at(at)).layers)
 }
 
+// Whether a pixel lies just past a cut, when a tile is halved until each part's layers fit in a
+// pool.
+pub spec fn is_on_cut(
+  triangles: [Triangle],
+  background: Rgb,
+  pool: Int,
+  tile: Rect,
+  x: Int,
+  y: Int,
+) -> Bool {
+  decreases tile.area()
+
+  if layers_in(triangles, background, tile) <= pool { return false }
+  (first, second) = tile.halves() else return false
+  half = if first.has(x, y) { first } else { second }
+  is_past_cut(first, second, x, y) or is_on_cut(triangles, background, pool, half, x, y)
+}
+
+pub spec fn is_past_cut(first: Rect, second: Rect, x: Int, y: Int) -> Bool {
+  second.has(x, y) and (first.has(x - 1, y) or first.has(x, y - 1))
+}
+
 // A triangle's fragment at a pixel, if it has one.
 pub spec fn hit(triangle: Triangle, x: Int, y: Int) -> [Fragment] {
   if triangle.covers(x, y) { [triangle.fragment_at(x, y)] } else { [] }
