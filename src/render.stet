@@ -16,6 +16,16 @@ pub data Canvas { width: Side, height: Side, background: Rgb, tile_side: Side, p
 
 pub fn Canvas.bounds(self) -> Rect { Rect { left: 0, top: 0, right: @width, bottom: @height } }
 
+// The tile that a pixel is in, before any split.
+spec fn Canvas.tile_at(self, x: Int, y: Int) -> Rect {
+  opaque
+
+  require @bounds().has(x, y)
+
+  (left, top) = (x - x % @tile_side, y - y % @tile_side)
+  Rect { left, top, right: min(left + @tile_side, @width), bottom: min(top + @tile_side, @height) }
+}
+
 pub data Pixel {
   color: [u8; 3] = [0; 3],
   is_on_cut: Bool = false,  // A tile was split just above it, or just to its left.
@@ -34,48 +44,154 @@ pub CrowdedPixel is Shown {
 
 // The first of the pixels that have the most layers.
 pub fn Picture.most_crowded(self) -> CrowdedPixel {
+  claim every pixel in @pixels { pixel.layers <= result.layers }
+  claim @pixels.is_empty() or any at, pixel in @pixels {
+    pixel.layers == result.layers and result.x == at % @width and result.y == at / @width
+  }
+
   var most = u32(0), most_at = 0
   for at, pixel in @pixels {
+    invariant if at == 0 {
+      most == 0 and most_at == 0
+    } else {
+      0 <= most_at < at and @pixels[most_at].layers == most
+    }
+
     if pixel.layers > most { (most, most_at) = (pixel.layers, at) }
   }
 
   CrowdedPixel { x: most_at % @width, y: most_at / @width, layers: most }
 }
 
+// Each pixel has the color and the count that should be seen there, and is marked if it's on a cut.
+pub spec fn Picture.is_right(self, triangles: [Triangle], canvas: Canvas) -> Bool {
+  @width == canvas.width
+    and @height == canvas.height
+    and @pixels.size == canvas.bounds().area()
+    and every at, pixel in @pixels {
+      (x, y) = (canvas.bounds().x_at(at), canvas.bounds().y_at(at))
+      seen = sight.seen(triangles, canvas.background, x, y)
+      pixel.color == color.channels(seen.color)
+        and pixel.layers == seen.layers
+        and pixel.is_on_cut == should_mark(triangles, canvas, x, y)
+    }
+}
+
+spec fn should_mark(triangles: [Triangle], canvas: Canvas, x: Int, y: Int) -> Bool {
+  canvas.bounds().has(x, y)
+    and sight.is_on_cut(triangles, canvas.background, canvas.pool, canvas.tile_at(x, y), x, y)
+}
+
+pub spec fn has_at_most(triangles: [Triangle], canvas: Canvas, layers: Int) -> Bool {
+  every at in 0..canvas.bounds().area() {
+    sight.seen(
+      triangles,
+      canvas.background,
+      canvas.bounds().x_at(at),
+      canvas.bounds().y_at(at),
+    ).layers <= layers
+  }
+}
+
 // Fails with the most crowded pixel, if its layers alone don't fit in the pool.
-pub fn draw(triangles: [Triangle], canvas: Canvas) -> Picture {
+pub fn draw(triangles: [Triangle], canvas: Canvas) -> Picture fails CrowdedPixel {
+  claim succeeds == has_at_most(triangles, canvas, canvas.pool)
+  claim if succeeds { result.is_right(triangles, canvas) }
+  claim if fails worst {
+    canvas.bounds().has(worst.x, worst.y)
+      and sight.seen(triangles, canvas.background, worst.x, worst.y).layers == worst.layers
+      and has_at_most(triangles, canvas, worst.layers)
+  }
+
+  picture = draw_bands(triangles, canvas)
+  worst = picture.most_crowded()
+  prove every at in 0..picture.pixels.size {
+    canvas.bounds().x_at(at) == at % canvas.width and canvas.bounds().y_at(at) == at / canvas.width
+  } by {
+    place_in_canvas(canvas, at)
+  }
+
+  if worst.layers > canvas.pool { fail worst }
+  picture
+}
+
+// A pixel that's too crowded for the pool gets its count, but no color.
+fn draw_bands(triangles: [Triangle], canvas: Canvas) -> Picture {
+  claim result.width == canvas.width
+    and result.height == canvas.height
+    and result.pixels.size == canvas.bounds().area()
+  claim every at, pixel in result.pixels {
+    is_finished(pixel, canvas.bounds(), at, triangles, canvas)
+  }
+
   side = canvas.tile_side
   all_ids = List.filled_by(triangles.size, id => u32(id))
-  bands =
-    bin(all_ids, canvas.height, side, id => (triangles[id].bounds.top, triangles[id].bounds.bottom))
+  proof all_ids_list_all(triangles, all_ids, canvas.bounds())
+  bands = bin(triangles, all_ids, :down, canvas.height, side)
   tops = List.filled_by(bands.size + 1, index => min(index * side, canvas.height))
   starts = tops.map(top => top * canvas.width)
+  prove starts[0] == 0
+    and tops[bands.size] == canvas.height
+    and starts[bands.size] == canvas.bounds().area()
 
   var pixels = List.filled(canvas.width * canvas.height, Pixel {})
   splits = parallel.map_parts(edit pixels, starts, (index, edit part) => {
+    invariant pixels.size == canvas.bounds().area()
+    invariant every at in 0..pixels.size {
+      if at < starts[index] {
+        is_finished(pixels[at], canvas.bounds(), at, triangles, canvas)
+      } else {
+        not pixels[at].is_on_cut
+      }
+    }
+
     band = Rect { ..canvas.bounds(), top: tops[index], bottom: tops[index + 1] }
+    prove is_band(canvas, band) and part.size == band.area() by { step_is_whole(index, side) }
+    prove lists_all(triangles, bands[index], band) by { step_is_whole(index, side) }
+    proof band_continues_canvas(canvas, band)
     var painter = Painter { triangles, canvas, band, pool: Pool(canvas.pool) }
     painter.draw_band(bands[index], edit part)
     painter.splits
   })
 
-  picture = Picture { width: canvas.width, height: canvas.height, pixels, splits: splits.sum() }
-  worst = picture.most_crowded()
-  if worst.layers > canvas.pool { fail worst }
-  picture
+  Picture { width: canvas.width, height: canvas.height, pixels, splits: splits.sum() }
 }
 
-// Cuts a length into steps of `side`, and lists for each the ids whose span of pixels touches it.
-fn bin(
-  ids: [u32],
-  length: Side,
-  side: Side,
-  span: fn(u32) -> (Position, Position),
-) -> List<List<u32>> {
+type Axis = across | down
+
+inline fn Axis.span(self, area: Rect) -> (Position, Position) {
+  match self {
+    :across => (area.left, area.right)
+    :down => (area.top, area.bottom)
+  }
+}
+
+// Cuts a length into steps of `side`, and lists for each the ids whose triangles' bounds touch it.
+fn bin(triangles: [Triangle], ids: [u32], axis: Axis, length: Side, side: Side) -> List<List<u32>> {
+  claim result.size == length.ceil_div(side)
+  claim every index, kept in result { keeps_hits(triangles, ids, kept, axis, side, index) }
+
   var bins = List.filled(length.ceil_div(side), List<u32>())
-  for id in ids {
-    (start, end) = span(id)
-    for index in start / side..end.ceil_div(side) { bins[index].push(id) }
+  for done, id in ids {
+    invariant bins.size == length.ceil_div(side)
+    invariant every index, kept in bins {
+      kept == binned(triangles, ids[..done], axis, side, index)
+    }
+
+    (start, end) = axis.span(triangles[id].bounds)
+    spec before = bins
+    for index in start / side..end.ceil_div(side) {
+      invariant bins.size == before.size
+      invariant every other, kept in bins {
+        kept == if start / side <= other < index { before[other] + [id] } else { before[other] }
+      }
+
+      bins[index].push(id)
+    }
+  }
+
+  prove every index, kept in bins { keeps_hits(triangles, ids, kept, axis, side, index) } by {
+    binning_keeps_hits(triangles, ids, axis, side, index)
   }
 
   bins
@@ -93,12 +209,27 @@ type Painter {
 }
 
 fn Painter.draw_band(edit self, ids: [u32], edit pixels: [Pixel]) {
+  proved require is_band(@canvas, @band)
+    and pixels.size == @band.area()
+    and @pool.capacity == @canvas.pool
+  proved require lists_all(@triangles, ids, @band)
+  claim is_finished_up_to(old pixels, pixels, @band, @triangles, @canvas, @canvas.width)
+  claim identical(@triangles, old @triangles) and @canvas == old @canvas and @band == old @band
+
   side = @canvas.tile_side
-  tiles =
-    bin(ids, @canvas.width, side, id => (@triangles[id].bounds.left, @triangles[id].bounds.right))
+  tiles = bin(@triangles, ids, :across, @canvas.width, side)
   for index, tile_ids in tiles {
+    invariant identical(@triangles, old @triangles)
+      and @canvas == old @canvas
+      and @band == old @band
+    invariant @pool.capacity == @canvas.pool
+    invariant is_finished_up_to(old pixels, pixels, @band, @triangles, @canvas, index * side)
+
     tile = Rect { ..@band, left: index * side, right: min((index + 1) * side, @canvas.width) }
+    prove lists_all(@triangles, tile_ids, tile) by { step_is_whole(index, side) }
+    spec before = pixels
     @draw_tile(tile, tile_ids, edit pixels)
+    proof one_more_tile(old pixels, before, pixels, @band, tile, index, @triangles, @canvas)
   }
 }
 

@@ -125,3 +125,149 @@ proof fn halves_are_drawn(
     and is_drawn(halfway, now, band, second, triangles, canvas)
   claim is_drawn(was, now, band, tile, triangles, canvas)
 }
+
+spec fn is_finished(
+  pixel: Pixel,
+  area: Rect,
+  at: Int,
+  triangles: [Triangle],
+  canvas: Canvas,
+) -> Bool {
+  (x, y) = (area.x_at(at), area.y_at(at))
+  shows(pixel, triangles, canvas, x, y) and pixel.is_on_cut == should_mark(triangles, canvas, x, y)
+}
+
+spec fn is_finished_up_to(
+  was: [Pixel],
+  now: [Pixel],
+  band: Rect,
+  triangles: [Triangle],
+  canvas: Canvas,
+  column: Int,
+) -> Bool {
+  now.size == was.size and every at in 0..was.size {
+    if band.x_at(at) < column {
+      was[at].is_on_cut or is_finished(now[at], band, at, triangles, canvas)
+    } else {
+      now[at] == was[at]
+    }
+  }
+}
+
+spec fn is_band(canvas: Canvas, band: Rect) -> Bool {
+  band.left == 0
+    and band.right == canvas.width
+    and band.top % canvas.tile_side == 0
+    and band.bottom == min(band.top + canvas.tile_side, canvas.height)
+}
+
+proof fn step_is_whole(index: Int, side: Side) {
+  require index >= 0
+  claim index * side % side == 0
+  claim every at in index * side..(index + 1) * side { at / side == index }
+}
+
+proof fn tile_has_its_pixels(canvas: Canvas, band: Rect, tile: Rect, index: Int, x: Int, y: Int) {
+  require is_band(canvas, band), is_tile(canvas, band, tile, index), tile.has(x, y)
+  claim canvas.tile_at(x, y) == tile
+
+  step_is_whole(index, canvas.tile_side)
+  step_is_whole(band.top / canvas.tile_side, canvas.tile_side)
+  prove x - x % canvas.tile_side == tile.left
+  prove y - y % canvas.tile_side == tile.top
+  unfold canvas.tile_at(x, y)
+}
+
+spec fn is_tile(canvas: Canvas, band: Rect, tile: Rect, index: Int) -> Bool {
+  tile.top == band.top
+    and tile.bottom == band.bottom
+    and tile.left == index * canvas.tile_side
+    and tile.right == min(tile.left + canvas.tile_side, canvas.width)
+}
+
+proof fn one_more_tile(
+  was: [Pixel],
+  before: [Pixel],
+  now: [Pixel],
+  band: Rect,
+  tile: Rect,
+  index: Int,
+  triangles: [Triangle],
+  canvas: Canvas,
+) {
+  require is_band(canvas, band), is_tile(canvas, band, tile, index), was.size == band.area()
+  require is_finished_up_to(was, before, band, triangles, canvas, tile.left)
+  require is_drawn(before, now, band, tile, triangles, canvas)
+  claim is_finished_up_to(was, now, band, triangles, canvas, (index + 1) * canvas.tile_side)
+
+  prove every x: Int, y: Int {
+    if tile.has(x, y) { canvas.tile_at(x, y) == tile }
+  } by {
+    tile_has_its_pixels(canvas, band, tile, index, x, y)
+  }
+}
+
+proof fn place_in_canvas(canvas: Canvas, at: Int) {
+  require at >= 0
+  claim canvas.bounds().x_at(at) == at % canvas.width
+    and canvas.bounds().y_at(at) == at / canvas.width
+}
+
+proof fn band_continues_canvas(canvas: Canvas, band: Rect) {
+  require is_band(canvas, band)
+
+  spec start = band.top * canvas.width
+  claim every at in start..start + band.area() {
+    canvas.bounds().x_at(at) == band.x_at(at - start)
+      and canvas.bounds().y_at(at) == band.y_at(at - start)
+  }
+}
+
+proof fn all_ids_list_all(triangles: [Triangle], ids: [u32], area: Rect) {
+  require ids.size == triangles.size, every at, id in ids { id == at }
+  claim lists_all(triangles, ids, area)
+
+  prove every x: Int, y: Int { hits_of(triangles, ids, x, y) == sight.hits(triangles, x, y) } by {
+    first_ids_hit(triangles, ids, ids.size, x, y)
+  }
+}
+
+proof fn first_ids_hit(triangles: [Triangle], ids: [u32], count: Int, x: Int, y: Int) {
+  require 0 <= count <= ids.size, ids.size == triangles.size, every at, id in ids { id == at }
+  claim hits_of(triangles, ids[..count], x, y) == sight.hits(triangles[..count], x, y)
+
+  if count > 0 { first_ids_hit(triangles, ids, count - 1, x, y) }
+}
+
+// Within one step along an axis, the ids that were kept give each pixel all that `ids` do.
+spec fn keeps_hits(
+  triangles: [Triangle],
+  ids: [u32],
+  kept: [u32],
+  axis: Axis,
+  side: Side,
+  index: Int,
+) -> Bool {
+  every x: Int, y: Int {
+    along = if axis is :across { x } else { y }
+    if index * side <= along < (index + 1) * side {
+      hits_of(triangles, kept, x, y) == hits_of(triangles, ids, x, y)
+    }
+  }
+}
+
+spec fn binned(triangles: [Triangle], ids: [u32], axis: Axis, side: Side, index: Int) -> [u32] {
+  last = ids.last() else return []
+  earlier = binned(triangles, ids[..ids.size - 1], axis, side, index)
+  triangle = triangles.get(last) else return earlier
+  (start, end) = axis.span(triangle.bounds)
+  if start / side <= index < end.ceil_div(side) { earlier + [last] } else { earlier }
+}
+
+proof fn binning_keeps_hits(triangles: [Triangle], ids: [u32], axis: Axis, side: Side, index: Int) {
+  claim keeps_hits(triangles, ids, binned(triangles, ids, axis, side, index), axis, side, index)
+
+  if ids.size > 0 {
+    binning_keeps_hits(triangles, ids[..ids.size - 1], axis, side, index)
+  }
+}
