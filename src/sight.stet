@@ -1,5 +1,6 @@
-// What should be seen at a pixel, said without tiles or a pool. It's only for claims, and never
-// runs.
+// What a picture should show. It's only for claims, and never runs.
+part proofs/sight
+
 import ./color { Rgb }
 import ./fragment { Fragment }
 import ./raster { Triangle }
@@ -14,6 +15,42 @@ pub spec fn seen(triangles: [Triangle], background: Rgb, x: Int, y: Int) -> Seen
   backdrop = nearest_opaque(hits(triangles, x, y), background)
   layers = in_front_of(hits(triangles, x, y), backdrop)
   Seen { color: fragment.blended(layers, backdrop), layers: layers.size }
+}
+
+// A triangle's fragment at a pixel, if it has one.
+pub spec fn hit(triangle: Triangle, x: Int, y: Int) -> [Fragment] {
+  if triangle.covers(x, y) { [triangle.fragment_at(x, y)] } else { [] }
+}
+
+pub spec fn hits(triangles: [Triangle], x: Int, y: Int) -> [Fragment] {
+  triangles.flat_map(triangle => hit(triangle, x, y))
+}
+
+pub spec fn nearest_opaque(fragments: [Fragment], background: Rgb) -> Fragment {
+  claim result <= Fragment.background(background)
+  claim every other in fragments {
+    if other.paint().is_opaque() { result <= other }
+  }
+
+  claim result == Fragment.background(background)
+    or (fragments.has(result) and result.paint().is_opaque())
+
+  last = fragments.last() else return Fragment.background(background)
+  earlier = nearest_opaque(fragments[..fragments.size - 1], background)
+  if last.paint().is_opaque() { min(earlier, last) } else { earlier }
+}
+
+pub spec fn in_front_of(fragments: [Fragment], backdrop: Fragment) -> [Fragment] {
+  fragments.filter(layer => layer.paint().is_translucent() and layer < backdrop)
+}
+
+// Whether a triangle misses a pixel, or is further away there than one of the opaque `others`.
+pub spec fn is_hidden(triangle: Triangle, others: [Triangle], x: Int, y: Int) -> Bool {
+  not triangle.covers(x, y) or any wall in others {
+    wall.paint.is_opaque()
+      and wall.covers(x, y)
+      and wall.fragment_at(x, y) < triangle.fragment_at(x, y)
+  }
 }
 
 // How many entries a tile needs.
@@ -44,88 +81,4 @@ pub spec fn is_on_cut(
 
 pub spec fn is_past_cut(first: Rect, second: Rect, x: Int, y: Int) -> Bool {
   second.has(x, y) and (first.has(x - 1, y) or first.has(x, y - 1))
-}
-
-// A triangle's fragment at a pixel, if it has one.
-pub spec fn hit(triangle: Triangle, x: Int, y: Int) -> [Fragment] {
-  if triangle.covers(x, y) { [triangle.fragment_at(x, y)] } else { [] }
-}
-
-pub spec fn hits(triangles: [Triangle], x: Int, y: Int) -> [Fragment] {
-  triangles.flat_map(triangle => hit(triangle, x, y))
-}
-
-pub spec fn nearest_opaque(fragments: [Fragment], background: Rgb) -> Fragment {
-  claim result <= Fragment.background(background)
-  claim every other in fragments {
-    if other.paint().is_opaque() { result <= other }
-  }
-
-  claim result == Fragment.background(background)
-    or (fragments.has(result) and result.paint().is_opaque())
-
-  last = fragments.last() else return Fragment.background(background)
-  earlier = nearest_opaque(fragments[..fragments.size - 1], background)
-  if last.paint().is_opaque() { min(earlier, last) } else { earlier }
-}
-
-pub spec fn in_front_of(fragments: [Fragment], backdrop: Fragment) -> [Fragment] {
-  fragments.filter(layer => layer.paint().is_translucent() and layer < backdrop)
-}
-
-pub proof fn order_is_unseen(a: [Triangle], b: [Triangle], background: Rgb, x: Int, y: Int) {
-  require is_permutation(a, b)
-  claim seen(a, background, x, y) == seen(b, background, x, y)
-
-  spec (ours, theirs) = (hits(a, x, y), hits(b, x, y))
-  prove every one in ours + theirs { ours.count_of(one) == theirs.count_of(one) } by {
-    hits_are_counted(a, x, y, one)
-    hits_are_counted(b, x, y, one)
-    permutation_sum(a, b, triangle => hit(triangle, x, y).count_of(one))
-  }
-
-  prove is_permutation(ours, theirs)
-  spec backdrop = nearest_opaque(ours, background)
-  prove backdrop == nearest_opaque(theirs, background)
-  fragment.order_is_ignored(in_front_of(ours, backdrop), in_front_of(theirs, backdrop), backdrop)
-}
-
-proof fn hits_are_counted(triangles: [Triangle], x: Int, y: Int, one: Fragment) {
-  claim hits(triangles, x, y).count_of(one)
-    == triangles.sum(triangle => hit(triangle, x, y).count_of(one))
-}
-
-// Whether a triangle misses a pixel, or is further away there than one of the opaque `others`.
-pub spec fn is_hidden(triangle: Triangle, others: [Triangle], x: Int, y: Int) -> Bool {
-  not triangle.covers(x, y) or any wall in others {
-    wall.paint.is_opaque()
-      and wall.covers(x, y)
-      and wall.fragment_at(x, y) < triangle.fragment_at(x, y)
-  }
-}
-
-pub proof fn hidden_is_unseen(
-  front: [Triangle],
-  hidden: [Triangle],
-  background: Rgb,
-  x: Int,
-  y: Int,
-) {
-  require every triangle in hidden { is_hidden(triangle, front, x, y) }
-  claim seen(front + hidden, background, x, y) == seen(front, background, x, y)
-
-  spec (near, far) = (hits(front, x, y), hits(hidden, x, y))
-  spec backdrop = nearest_opaque(near, background)
-  prove hits(front + hidden, x, y) == near + far
-  prove every wall in front {
-    if wall.covers(x, y) { near.has(wall.fragment_at(x, y)) }
-  }
-
-  prove every triangle in hidden {
-    if triangle.covers(x, y) { backdrop < triangle.fragment_at(x, y) }
-  }
-
-  prove every one in far { backdrop < one }
-  prove nearest_opaque(near + far, background) == backdrop
-  prove in_front_of(near + far, backdrop) == in_front_of(near, backdrop)
 }
