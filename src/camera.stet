@@ -63,6 +63,11 @@ fn Camera.project(self, place: Place) -> Point {
   @center + vec3(offset.dot(@right), offset.dot(@down), offset.dot(@away))
 }
 
+fn Camera.outline(self, face: Face) -> [Point; 3] {
+  [a, b, c] = face.corners
+  [@project(a), @project(b), @project(c)]
+}
+
 // Dims a face by up to half, as the side that's seen turns away from the lamp.
 fn shade(paint: Paint, corners: [Point; 3]) -> Paint {
   claim result.opacity() == paint.opacity()
@@ -81,17 +86,83 @@ fn shade(paint: Paint, corners: [Point; 3]) -> Paint {
 fn dim(channel: u8, brightness: Int) -> u8 { u8(channel * brightness / 256) }
 
 fn Camera.triangle(self, face: Face, picture: Rect) -> Triangle? fails Unviewable {
-  [a, b, c] = face.corners
-  corners = [@project(a), @project(b), @project(c)]
+  // However small a face is, it keeps its opacity, and each pixel whose center it encloses.
+  claim succeeds == @outline(face).all(raster.is_in_reach)
+  claim if succeeds and result is some(triangle) {
+    triangle.paint.opacity() == face.paint.opacity()
+  }
+
+  claim if succeeds {
+    every x: Int, y: Int {
+      (result is some(triangle) and triangle.covers(x, y))
+        == (picture.has(x, y) and raster.encloses(@outline(face), x, y))
+    }
+  }
+
+  corners = @outline(face)
   if not corners.all(raster.is_in_reach) { fail :too_far(face.line) }
   Triangle.of(corners, shade(face.paint, corners), picture)
 }
 
-pub fn project(scene: Scene, from: Viewpoint, picture: Rect) -> List<Triangle> fails Unviewable {
-  camera = Camera(scene, from, picture)
-  batches = parallel.map(scene.faces.chunks(faces_per_batch).list(), faces => {
-    faces.filter_map(face => camera.triangle(face, picture))
-  })
+spec fn Camera.drawn(self, face: Face, picture: Rect) -> [Triangle] {
+  found = @triangle(face, picture) catch _ { none }
+  if found is some(triangle) { [triangle] } else { [] }
+}
 
-  batches.join([])
+fn Camera.triangles(self, faces: [Face], picture: Rect) -> List<Triangle> fails Unviewable {
+  // No face is lost or repeated.
+  claim if succeeds {
+    identical(result, faces.flat_map(face => @drawn(face, picture)))
+  }
+
+  claim if succeeds {
+    every face in faces { @outline(face).all(raster.is_in_reach) }
+  }
+
+  batches = faces.chunks(faces_per_batch).list()
+  projected = parallel.map(batches, batch => @one_batch(batch, picture))
+  prove identical(batches.flat_map(batch => batch), faces)
+  prove every at, batch in batches {
+    identical(projected[at], batch.flat_map(face => @drawn(face, picture)))
+  }
+
+  proof batches_join_up(self, picture, batches, projected)
+  projected.flatten()
+}
+
+fn Camera.one_batch(self, faces: [Face], picture: Rect) -> List<Triangle> fails Unviewable {
+  claim if succeeds {
+    identical(result, faces.flat_map(face => @drawn(face, picture)))
+  }
+
+  claim if succeeds {
+    every face in faces { @outline(face).all(raster.is_in_reach) }
+  }
+
+  faces.filter_map(face => @triangle(face, picture))
+}
+
+pub fn project(scene: Scene, from: Viewpoint, picture: Rect) -> List<Triangle> fails Unviewable {
+  Camera(scene, from, picture).triangles(scene.faces, picture)
+}
+
+proof fn batches_join_up(
+  camera: Camera,
+  picture: Rect,
+  batches: [[Face]],
+  projected: [List<Triangle>],
+) {
+  require projected.size == batches.size
+  require every at, faces in batches {
+    identical(projected[at], faces.flat_map(face => camera.drawn(face, picture)))
+  }
+
+  claim identical(
+    projected.flat_map(triangles => triangles),
+    batches.flat_map(faces => faces).flat_map(face => camera.drawn(face, picture)),
+  )
+
+  if batches.size > 0 {
+    batches_join_up(camera, picture, batches[..batches.size - 1], projected[..batches.size - 1])
+  }
 }

@@ -17,7 +17,13 @@ pub fn paint(color: Rgb, opacity: u8) -> Paint {
 pub fn Paint.color(self) -> Rgb { u32(self) % 0x100_0000 }
 pub fn Paint.opacity(self) -> u8 { u8(u32(self) / 0x100_0000) }
 pub fn Paint.is_opaque(self) -> Bool { @opacity() == opaque }
-pub fn Paint.is_translucent(self) -> Bool { 0 < @opacity() < opaque }
+
+pub fn Paint.is_translucent(self) -> Bool {
+  // Only a paint of no opacity is drawn as neither.
+  claim Int(@opacity() == 0) + Int(result) + Int(@is_opaque()) == 1
+
+  0 < @opacity() < opaque
+}
 
 // A depth above a paint, in one word, so that `a < b` means that a is in front of b. Only identical
 // fragments tie, which leaves the order of drawing nothing to decide.

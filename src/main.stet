@@ -42,6 +42,13 @@ Sample is cli.Cli
 type Failure = cannot_draw(Text) | bad_arguments(Text) | cannot_write(Text)
 
 fn render_scene(text: [u8], options: Draw) -> Picture fails Failure {
+  claim before render.draw(_, used) {
+    used.width == options.width
+      and used.height == options.height
+      and used.tile_side == options.tile
+      and used.pool == options.pool
+  }
+
   parsed = scene.parse(text) catch e { fail :cannot_draw("{e}") }
   canvas = Canvas {
     width: options.width,
