@@ -144,3 +144,9 @@ test "--tile sets where the splits begin, at any size" with scenarios {
     }
   })
 }
+
+test "sample prints the island, at the detail that's asked for" with scenarios {
+  with_tool(() => {
+    expect run_command("sample --detail 2") == CommandResult { stdout: island.scene_text(2) }
+  })
+}

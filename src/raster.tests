@@ -78,3 +78,16 @@ test "the order of a triangle's corners doesn't matter" (seed: u32) {
     expect Triangle.of(other, gray, picture) == Triangle.of([a, b, c], gray, picture)
   }
 }
+
+// This is where `shared_edge_is_seamless` stops. NOTES.md has it as an open question.
+test "a sliver that snapping turns over leaves no crack, but counts as a fold" {
+  step = 1.0 / F64(subpixels)
+  (left, right) = (vec3(0.0, 4.5 - 1.6 * step, 0.0), vec3(10.0, 4.5 + 1.4 * step, 0.0))
+  (top, bottom) = (vec3(5.0, 0.0, 0.0), vec3(5.0, 9.0, 0.0))
+  below = fragments_of([left, right, bottom])
+  whole = fragments_of([left, top, right]) + below
+  cut_up = fan(vec3(5.0, 4.5 - 0.2 * step, 0.0), [left, top, right]) + below
+
+  folded = whole.filter(((x, y, _)) => y == 4 and x is 5..=6)
+  expect folded.size == 2 and cut_up.sorted() == (whole + folded + folded).sorted()
+}
