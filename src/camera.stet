@@ -122,9 +122,6 @@ fn Camera.triangles(self, faces: [Face], picture: Rect) -> List<Triangle> fails 
   batches = faces.chunks(faces_per_batch).list()
   projected = parallel.map(batches, batch => @one_batch(batch, picture))
   prove identical(batches.flat_map(batch => batch), faces)
-  prove every at, batch in batches {
-    identical(projected[at], batch.flat_map(face => @drawn(face, picture)))
-  }
 
   proof batches_join_up(self, picture, batches, projected)
   projected.flatten()

@@ -51,21 +51,12 @@ pub fn fill(
     invariant are_backdrops(pool.backdrops(), tile, triangles, ids[..done], background)
 
     if triangles[id].paint.is_opaque() { add_opaque(edit pool, tile, triangles[id]) }
-    prove every at in 0..tile.area() {
-      pool.backdrops()[at] == nearest_opaque(
-        hits_of(triangles, ids[..done + 1], tile.x_at(at), tile.y_at(at)),
-        background,
-      )
-    } by {
-      one_more_backdrop(triangles, ids, done, background, tile.x_at(at), tile.y_at(at))
-    }
   }
 
   spec backdrops = pool.backdrops()
   prove are_backdrops(backdrops, tile, triangles, ids, background)
   prove tile.x_at(0) == tile.left and tile.y_at(0) == tile.top
   prove backdrops.first() == nearest_opaque(hits(triangles, tile.left, tile.top), background)
-  proof lists_add_up(pool)
   for done, id in ids {
     invariant pool.backdrops() == backdrops and pool.capacity == old pool.capacity
     invariant every at in 0..tile.area() {
@@ -132,7 +123,6 @@ pub fn count_layers(tile: Rect, triangles: [Triangle], ids: [u32], backdrop: Fra
       == in_front_of(hits_of(triangles, ids[..done], tile.left, tile.top), backdrop).size
 
     triangle = triangles[id]
-    proof one_more_hit(triangles, ids, done, tile.left, tile.top)
     if not (triangle.paint.is_translucent()
         and triangle.bounds.top <= tile.top < triangle.bounds.bottom) {
       continue

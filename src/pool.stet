@@ -47,13 +47,6 @@ pub proof fn lists_add_up(pool: Pool) {
   claim if pool.used() == 0 {
     every pixel: Int { pool.layers(pixel).size == 0 }
   }
-
-  prove pool.backdrops().size == pool.heads.size
-  prove every pixel, head in pool.heads { pool.layers(pixel).size == head.size }
-  prove every count in 0..=pool.heads.size {
-    pool.heads[..count].sum(head => head.size)
-      == range_list(0, count).sum(pixel => pool.layers(pixel).size)
-  }
 }
 
 // The entries are reserved and not filled in, so a large pool costs only as much as is used.

@@ -165,6 +165,7 @@ spec fn is_inside(a: Corner, b: Corner, c: Corner, x: Int, y: Int) -> Bool {
   (is_past(a, b, x, y) != is_past(b, c, x, y)) != is_past(c, a, x, y)
 }
 
+// Whether a pixel's center is inside three corners, once they're snapped.
 pub spec fn encloses(corners: [Point; 3], x: Int, y: Int) -> Bool {
   is_inside(snap(corners[0]), snap(corners[1]), snap(corners[2]), x, y)
 }

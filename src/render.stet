@@ -82,6 +82,7 @@ spec fn should_mark(triangles: [Triangle], canvas: Canvas, x: Int, y: Int) -> Bo
     and sight.is_on_cut(triangles, canvas.background, canvas.pool, canvas.tile_at(x, y), x, y)
 }
 
+// No pixel should show more layers than this.
 pub spec fn has_at_most(triangles: [Triangle], canvas: Canvas, layers: Int) -> Bool {
   every at in 0..canvas.bounds().area() {
     sight.seen(
@@ -107,8 +108,6 @@ pub fn draw(triangles: [Triangle], canvas: Canvas) -> Picture fails CrowdedPixel
   worst = picture.most_crowded()
   prove every at in 0..picture.pixels.size {
     canvas.bounds().x_at(at) == at % canvas.width and canvas.bounds().y_at(at) == at / canvas.width
-  } by {
-    place_in_canvas(canvas, at)
   }
 
   if worst.layers > canvas.pool { fail worst }
@@ -136,7 +135,7 @@ fn draw_bands(triangles: [Triangle], canvas: Canvas) -> Picture {
 
   var pixels = List.filled(canvas.width * canvas.height, Pixel {})
   splits = parallel.map_parts(edit pixels, starts, (index, edit part) => {
-    invariant pixels.size == canvas.bounds().area()
+    // The bands above are finished, and nothing has marked the rest.
     invariant every at in 0..pixels.size {
       if at < starts[index] {
         is_finished(pixels[at], canvas.bounds(), at, triangles, canvas)
@@ -146,8 +145,6 @@ fn draw_bands(triangles: [Triangle], canvas: Canvas) -> Picture {
     }
 
     band = Rect { ..canvas.bounds(), top: tops[index], bottom: tops[index + 1] }
-    prove is_band(canvas, band) and part.size == band.area() by { step_is_whole(index, side) }
-    prove lists_all(triangles, bands[index], band) by { step_is_whole(index, side) }
     proof band_continues_canvas(canvas, band)
     var painter = Painter { triangles, canvas, band, pool: Pool(canvas.pool) }
     painter.draw_band(bands[index], edit part)
@@ -173,21 +170,12 @@ fn bin(triangles: [Triangle], ids: [u32], axis: Axis, length: Side, side: Side) 
 
   var bins = List.filled(length.ceil_div(side), List<u32>())
   for done, id in ids {
-    invariant bins.size == length.ceil_div(side)
     invariant every index, kept in bins {
       kept == binned(triangles, ids[..done], axis, side, index)
     }
 
     (start, end) = axis.span(triangles[id].bounds)
-    spec before = bins
-    for index in start / side..end.ceil_div(side) {
-      invariant bins.size == before.size
-      invariant every other, kept in bins {
-        kept == if start / side <= other < index { before[other] + [id] } else { before[other] }
-      }
-
-      bins[index].push(id)
-    }
+    for index in start / side..end.ceil_div(side) { bins[index].push(id) }
   }
 
   prove every index, kept in bins { keeps_hits(triangles, ids, kept, axis, side, index) } by {
@@ -219,14 +207,10 @@ fn Painter.draw_band(edit self, ids: [u32], edit pixels: [Pixel]) {
   side = @canvas.tile_side
   tiles = bin(@triangles, ids, :across, @canvas.width, side)
   for index, tile_ids in tiles {
-    invariant identical(@triangles, old @triangles)
-      and @canvas == old @canvas
-      and @band == old @band
-    invariant @pool.capacity == @canvas.pool
+    // The tiles to the left are finished, and the rest are untouched.
     invariant is_finished_up_to(old pixels, pixels, @band, @triangles, @canvas, index * side)
 
     tile = Rect { ..@band, left: index * side, right: min((index + 1) * side, @canvas.width) }
-    prove lists_all(@triangles, tile_ids, tile) by { step_is_whole(index, side) }
     spec before = pixels
     @draw_tile(tile, tile_ids, edit pixels)
     proof one_more_tile(old pixels, before, pixels, @band, tile, index, @triangles, @canvas)
@@ -241,7 +225,6 @@ fn Painter.touching(self, tile: Rect, ids: [u32]) -> List<u32> {
   }
 
   kept = ids.filter(id => @triangles[id].bounds.overlaps(tile))
-  prove kept == ids.filter(id => touches(@triangles, id, tile))
   prove every x: Int, y: Int {
     if tile.has(x, y) {
       hits_of(@triangles, kept, x, y) == hits_of(@triangles, ids, x, y)
@@ -264,20 +247,15 @@ fn Painter.draw_tile(edit self, tile: Rect, ids: [u32], edit pixels: [Pixel]) {
 
   if filling.fill(edit @pool, tile, @triangles, ids, @canvas.background) {
     @resolve(tile, edit pixels)
-    proof whole_tile_is_drawn(old pixels, pixels, @band, tile, @triangles, @canvas)
   } else if tile.halves() is some((first, second)) {
     @splits += 1
     @mark_cut(first, second, edit pixels)
-    spec marked = pixels
     @draw_tile(first, @touching(first, ids), edit pixels)
-    spec halfway = pixels
     @draw_tile(second, @touching(second, ids), edit pixels)
-    proof halves_are_drawn(old pixels, marked, halfway, pixels, @band, tile, @triangles, @canvas)
   } else {
     // `draw` will fail, once it knows how large a pool the whole picture needs.
     count = filling.count_layers(tile, @triangles, ids, @pool.backdrop(0))
     proof one_pixel(@triangles, @canvas.background, tile)
-    prove count == sight.seen(@triangles, @canvas.background, tile.left, tile.top).layers
     pixels[@band.index_of(tile.left, tile.top)].layers = count
   }
 }
@@ -297,8 +275,6 @@ fn Painter.resolve(edit self, tile: Rect, edit pixels: [Pixel]) {
   )
 
   for y in tile.top..tile.bottom {
-    invariant is_resolved_up_to(old pixels, pixels, @band, tile, @triangles, @canvas, tile.left, y)
-
     for x in tile.left..tile.right {
       invariant is_resolved_up_to(old pixels, pixels, @band, tile, @triangles, @canvas, x, y)
 
@@ -307,7 +283,6 @@ fn Painter.resolve(edit self, tile: Rect, edit pixels: [Pixel]) {
       edit pixel = pixels[@band.index_of(x, y)]
       pixel.layers = u32(@layers.size)
       pixel.color = color.channels(fragment.resolve(edit @layers, @pool.backdrop(at)))
-      prove shows(pixel, @triangles, @canvas, x, y)
     }
   }
 }
@@ -319,8 +294,6 @@ fn Painter.mark_cut(self, first: Rect, second: Rect, edit pixels: [Pixel]) {
   claim is_marked_up_to(old pixels, pixels, @band, first, second, second.left, second.bottom)
 
   for y in second.top..min(first.bottom + 1, second.bottom) {
-    invariant is_marked_up_to(old pixels, pixels, @band, first, second, second.left, y)
-
     for x in second.left..min(first.right + 1, second.right) {
       invariant is_marked_up_to(old pixels, pixels, @band, first, second, x, y)
 

@@ -108,22 +108,6 @@ spec fn with_layer(pool: Pool, triangle: Triangle, tile: Rect, at: Int) -> [Frag
   layer_of(triangle, tile, at, pool.backdrops()[at]) + pool.layers(at)
 }
 
-proof fn one_more_backdrop(
-  triangles: [Triangle],
-  ids: [u32],
-  done: Int,
-  background: Rgb,
-  x: Int,
-  y: Int,
-) {
-  require 0 <= done < ids.size, ids[done] < triangles.size
-
-  spec triangle = triangles[ids[done]]
-  spec before = nearest_opaque(hits_of(triangles, ids[..done], x, y), background)
-  claim nearest_opaque(hits_of(triangles, ids[..done + 1], x, y), background)
-    == if triangle.paint.is_opaque() { nearer(triangle, x, y, before) } else { before }
-}
-
 proof fn layers_are_the_hits_in_front(
   triangles: [Triangle],
   ids: [u32],
@@ -161,7 +145,6 @@ proof fn layers_are_seen(
   prove hits_of(triangles, ids, tile.x_at(at), tile.y_at(at)) == all
   layers_are_the_hits_in_front(triangles, ids, tile, at, backdrops[at])
   fragment.order_is_ignored(layers, in_front_of(all, backdrops[at]), backdrops[at])
-  unfold seen(triangles, background, tile.x_at(at), tile.y_at(at))
 }
 
 proof fn layers_only_grow(
@@ -200,7 +183,6 @@ proof fn all_are_held(pool: Pool, tile: Rect, triangles: [Triangle], ids: [u32],
   }
 
   lists_add_up(pool)
-  unfold layers_in(triangles, background, tile)
 }
 
 proof fn overflow_is_real(
@@ -240,7 +222,6 @@ proof fn overflow_is_real(
     at => seen(triangles, background, tile.x_at(at), tile.y_at(at)).layers,
   )
   lists_add_up(pool)
-  unfold layers_in(triangles, background, tile)
 }
 
 proof fn sum_is_less(count: Int, less: fn(Int) -> Int, more: fn(Int) -> Int) {
@@ -253,10 +234,4 @@ proof fn sum_is_less(count: Int, less: fn(Int) -> Int, more: fn(Int) -> Int) {
   } else {
     sum_le(range_list(0, count - 1), less, more)
   }
-}
-
-proof fn one_more_hit(triangles: [Triangle], ids: [u32], done: Int, x: Int, y: Int) {
-  require 0 <= done < ids.size, ids[done] < triangles.size
-  claim hits_of(triangles, ids[..done + 1], x, y)
-    == hits_of(triangles, ids[..done], x, y) + hit(triangles[ids[done]], x, y)
 }

@@ -9,21 +9,10 @@ proof fn snapping_keeps_order(a: F64, b: F64) {
   prove (a * F64(subpixels)).round() <= (b * F64(subpixels)).round()
 }
 
-proof fn edge_is_between_its_ends(a: Corner, b: Corner, column: Int, row: Int) {
-  spec x = grid_center(column)
-  spec y = grid_center(row)
-  claim if x < min(a.x, b.x) { not is_past(a, b, column, row) }
-  claim if x >= max(a.x, b.x) { is_past(a, b, column, row) == ((a.y <= y) != (b.y <= y)) }
-}
-
 proof fn inside_is_between_the_corners(a: Corner, b: Corner, c: Corner, x: Int, y: Int) {
   require is_inside(a, b, c, x, y)
   claim min(a.x, min(b.x, c.x)) <= grid_center(x) < max(a.x, max(b.x, c.x))
   claim min(a.y, min(b.y, c.y)) <= grid_center(y) < max(a.y, max(b.y, c.y))
-
-  edge_is_between_its_ends(a, b, x, y)
-  edge_is_between_its_ends(b, c, x, y)
-  edge_is_between_its_ends(c, a, x, y)
 }
 
 // The three triangles that a place makes with the edges add up to the whole, and it's the mean of
@@ -41,5 +30,4 @@ proof fn inside_is_on_the_inner_side(a: Corner, b: Corner, c: Corner, x: Int, y:
   claim side > 0 or (side == 0 and (b.y < a.y or (b.y == a.y and b.x > a.x)))
 
   weights_balance(a, b, c, grid_center(x), grid_center(y))
-  cases a.y <= grid_center(y), b.y <= grid_center(y), c.y <= grid_center(y)
 }

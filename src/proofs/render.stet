@@ -89,41 +89,6 @@ proof fn one_pixel(triangles: [Triangle], background: Rgb, tile: Rect) {
   require tile.halves() is none
   claim sight.layers_in(triangles, background, tile)
     == sight.seen(triangles, background, tile.left, tile.top).layers
-
-  prove tile.area() == 1 and tile.x_at(0) == tile.left and tile.y_at(0) == tile.top
-
-  unfold sight.layers_in(triangles, background, tile)
-}
-
-proof fn whole_tile_is_drawn(
-  was: [Pixel],
-  now: [Pixel],
-  band: Rect,
-  tile: Rect,
-  triangles: [Triangle],
-  canvas: Canvas,
-) {
-  require is_resolved_up_to(was, now, band, tile, triangles, canvas, tile.left, tile.bottom)
-  require sight.layers_in(triangles, canvas.background, tile) <= canvas.pool
-  claim is_drawn(was, now, band, tile, triangles, canvas)
-}
-
-proof fn halves_are_drawn(
-  was: [Pixel],
-  marked: [Pixel],
-  halfway: [Pixel],
-  now: [Pixel],
-  band: Rect,
-  tile: Rect,
-  triangles: [Triangle],
-  canvas: Canvas,
-) {
-  require sight.layers_in(triangles, canvas.background, tile) > canvas.pool
-  require tile.halves() is some((first, second))
-    and is_marked_up_to(was, marked, band, first, second, second.left, second.bottom)
-    and is_drawn(marked, halfway, band, first, triangles, canvas)
-    and is_drawn(halfway, now, band, second, triangles, canvas)
-  claim is_drawn(was, now, band, tile, triangles, canvas)
 }
 
 spec fn is_finished(
@@ -161,23 +126,6 @@ spec fn is_band(canvas: Canvas, band: Rect) -> Bool {
     and band.bottom == min(band.top + canvas.tile_side, canvas.height)
 }
 
-proof fn step_is_whole(index: Int, side: Side) {
-  require index >= 0
-  claim index * side % side == 0
-  claim every at in index * side..(index + 1) * side { at / side == index }
-}
-
-proof fn tile_has_its_pixels(canvas: Canvas, band: Rect, tile: Rect, index: Int, x: Int, y: Int) {
-  require is_band(canvas, band), is_tile(canvas, band, tile, index), tile.has(x, y)
-  claim canvas.tile_at(x, y) == tile
-
-  step_is_whole(index, canvas.tile_side)
-  step_is_whole(band.top / canvas.tile_side, canvas.tile_side)
-  prove x - x % canvas.tile_side == tile.left
-  prove y - y % canvas.tile_side == tile.top
-  unfold canvas.tile_at(x, y)
-}
-
 spec fn is_tile(canvas: Canvas, band: Rect, tile: Rect, index: Int) -> Bool {
   tile.top == band.top
     and tile.bottom == band.bottom
@@ -199,18 +147,6 @@ proof fn one_more_tile(
   require is_finished_up_to(was, before, band, triangles, canvas, tile.left)
   require is_drawn(before, now, band, tile, triangles, canvas)
   claim is_finished_up_to(was, now, band, triangles, canvas, (index + 1) * canvas.tile_side)
-
-  prove every x: Int, y: Int {
-    if tile.has(x, y) { canvas.tile_at(x, y) == tile }
-  } by {
-    tile_has_its_pixels(canvas, band, tile, index, x, y)
-  }
-}
-
-proof fn place_in_canvas(canvas: Canvas, at: Int) {
-  require at >= 0
-  claim canvas.bounds().x_at(at) == at % canvas.width
-    and canvas.bounds().y_at(at) == at / canvas.width
 }
 
 proof fn band_continues_canvas(canvas: Canvas, band: Rect) {

@@ -8,8 +8,6 @@ pub proof fn order_is_unseen(a: [Triangle], b: [Triangle], background: Rgb, x: I
   spec (ours, theirs) = (hits(a, x, y), hits(b, x, y))
   prove every one in ours + theirs { ours.count_of(one) == theirs.count_of(one) } by {
     hits_are_counted(a, x, y, one)
-    hits_are_counted(b, x, y, one)
-    permutation_sum(a, b, triangle => hit(triangle, x, y).count_of(one))
   }
 
   prove is_permutation(ours, theirs)
@@ -102,8 +100,6 @@ pub proof fn cuts_follow_what_is_seen(
 
   decreases tile.area()
   claim is_on_cut(a, background, pool, tile, x, y) == is_on_cut(b, background, pool, tile, x, y)
-
-  prove layers_in(a, background, tile) == layers_in(b, background, tile)
 
   if tile.halves() is some((first, second)) {
     cuts_follow_what_is_seen(a, b, background, pool, first, x, y)
