@@ -2,6 +2,7 @@
 
 ## Open questions
 - **What if one pixel alone has more layers than the pool has entries?** It can't be split. The command then writes nothing, names the most crowded pixel, and says what size of pool would do.
+- **Does rule 6 have to hold for slivers thinner than about 1/256 of a pixel?** Snapping corners to that grid can turn one over. There's still no crack, but a pixel whose center falls in the sliver sees a fold, and gets three layers of that surface in place of one. A finer grid would make that rarer without ruling it out, and would cost speed or reach.
 - **What format do the engineers' models come in?** The spec names none, so scenes are plain text, with a line for each triangle.
 
 ## Rules that must always hold
