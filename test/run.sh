@@ -46,3 +46,10 @@ code=0
 "$PROGRAM" draw crossing.scene --view link.png --map new.png 2> err || code=$?
 test "$code" = 2
 grep -q 'are the same file' err
+
+# An output doesn't replace a scene that's redirected to standard input.
+cp crossing.scene mine.scene
+code=0
+"$PROGRAM" draw - --view mine.scene --map map.png < mine.scene 2> err || code=$?
+cmp mine.scene crossing.scene
+test "$code" = 2
