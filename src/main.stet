@@ -65,11 +65,17 @@ fn render_scene(text: [u8], options: Draw) -> Picture fails Failure {
   }
 }
 
+fn is_scene(source: Path?, output: Path) -> Bool {
+  if source is some(path) { return io.is_same_file(path, output) }
+
+  // A terminal or a socket can be both read and written, with nothing lost.
+  input = io.stat("/dev/stdin") else return false
+  input.kind == :file and io.stat(output) is some(found) and found.is_same_file(input)
+}
+
 fn find_clash(source: Path?, view: Path, map: Path) -> Text? {
-  if source is some(path) {
-    if io.is_same_file(path, view) { return "--view would overwrite the scene" }
-    if io.is_same_file(path, map) { return "--map would overwrite the scene" }
-  }
+  if is_scene(source, view) { return "--view would overwrite the scene" }
+  if is_scene(source, map) { return "--map would overwrite the scene" }
 
   // `is_within` also knows two spellings of a file that doesn't exist yet.
   are_same = if io.exists(view) or io.exists(map) {
@@ -98,7 +104,7 @@ fn draw(source: Path?, options: Draw) fails Failure {
   io.save(view, view_png) catch e { fail :cannot_write("{e}") }
 
   // One output may be a link to the other, which didn't exist until now.
-  refuse_clash(none, view, map)
+  refuse_clash(source, view, map)
   io.save(map, map_png) catch e {
     fail :cannot_write("the view was saved, but not the map: {e}")
   }
