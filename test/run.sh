@@ -53,3 +53,12 @@ code=0
 "$PROGRAM" draw - --view mine.scene --map map.png < mine.scene 2> err || code=$?
 cmp mine.scene crossing.scene
 test "$code" = 2
+
+# An output can be a named pipe, or a descriptor's pipe, as in --view >(viewer).
+mkfifo view.pipe
+timeout 20 cat view.pipe > piped-view.png &
+"$PROGRAM" draw crossing.scene --view view.pipe --map /dev/fd/3 \
+  --width 200 --height 100 --bearing 180 --elevation 0 3>&1 > /dev/null | cat > piped-map.png
+wait
+cmp piped-view.png view.png
+cmp piped-map.png map.png
