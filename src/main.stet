@@ -92,6 +92,14 @@ fn refuse_clash(source: Path?, view: Path, map: Path) fails Failure {
   if clash is some(message) { fail :bad_arguments(message) }
 }
 
+// `save_or_print` is only for pipes, since it would end the program with no message if standard
+// output were closed.
+fn write_output(path: Path, bytes: [u8]) {
+  io.save(path, bytes) catch io.Error { reason: :not_file, .. } {
+    io.save_or_print(path, add => add(bytes))
+  }
+}
+
 fn draw(source: Path?, options: Draw) fails Failure {
   (view, map) = (options.view.path(), options.map.path())
   refuse_clash(source, view, map)
@@ -101,11 +109,11 @@ fn draw(source: Path?, options: Draw) fails Failure {
   view_png = png.encode(picture.width, picture.height, at => picture.pixels[at].color)
   map_png = png.encode(picture.width, picture.height, at => crowding.map_color(picture.pixels[at]))
 
-  io.save(view, view_png) catch e { fail :cannot_write("{e}") }
+  write_output(view, view_png) catch e { fail :cannot_write("{e}") }
 
   // One output may be a link to the other, which didn't exist until now.
   refuse_clash(source, view, map)
-  io.save(map, map_png) catch e {
+  write_output(map, map_png) catch e {
     fail :cannot_write("the view was saved, but not the map: {e}")
   }
 

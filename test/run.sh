@@ -62,3 +62,12 @@ timeout 20 cat view.pipe > piped-view.png &
 wait
 cmp piped-view.png view.png
 cmp piped-map.png map.png
+
+# A reader that leaves early is a failed write.
+"$PROGRAM" sample > island.scene
+for pipe in /dev/stdout /dev/fd/3; do
+  {
+    "$PROGRAM" draw island.scene --view "$pipe" --map map.png 3>&1 || echo $? >&4
+  } 4> code | true
+  test "$(cat code)" = 3
+done
