@@ -82,3 +82,26 @@ test "however fine a mesh is, it gives a pixel the same one layer" {
   drawn = render.draw(project(cube_with(mesh), from_south, canvas.bounds()), canvas)
   expect drawn.pixels == [render.Pixel { color: [131, 63, 0], layers: 1 }]
 }
+
+fn count_layers(lines: Str, from: Viewpoint) -> Int {
+  header = "frame -10 -10 -10 10 10 10\nmaterial rock #808080 100%\nmaterial water #0000ff 50%"
+  canvas = render.Canvas { width: 40, height: 40, background: 0, tile_side: 64, pool: 4096 }
+  drawn = render.draw(project(scene.parse("{header}\n{lines}"), from, canvas.bounds()), canvas)
+  drawn.pixels.sum(pixel => Int(pixel.layers))
+}
+
+// Its height is x.
+const sloping_rock = "triangle rock -90 -90 -90  90 -90 90  0 90 0"
+
+test "an upright wall that's buried under sloping rock can't be seen from above" {
+  wall = "triangle water -2 3 -3  1 3 0  -1 3 -6"
+  expect count_layers("{sloping_rock}\n{wall}", Viewpoint { bearing: 155.0, elevation: 90.0 }) == 0
+}
+
+test "bedrock hides none of the water that lies on it, even beside an edge" {
+  // The rock's north edge passes 1/1000 of a pixel below a row of centers.
+  rock = "triangle rock -9 1.2428 0  9 1.2428 0  0 -9 0"
+  water = "triangle water -90 -90 0  90 -90 0  0 90 0"
+  from = Viewpoint { bearing: 180.0, elevation: 15.0 }
+  expect count_layers("{rock}\n{water}", from) == count_layers(water, from)
+}

@@ -79,15 +79,23 @@ test "the order of a triangle's corners doesn't matter" (seed: u32) {
   }
 }
 
-// This is where `shared_edge_is_seamless` stops. NOTES.md has it as an open question.
-test "a sliver that snapping turns over leaves no crack, but counts as a fold" {
-  step = 1.0 / F64(subpixels)
+// The fragments of a diamond, whole and then cut up so that it has a sliver a tenth of `step` wide.
+fn diamond(step: F64) -> (List<(Int, Int, Fragment)>, List<(Int, Int, Fragment)>) {
   (left, right) = (vec3(0.0, 4.5 - 1.6 * step, 0.0), vec3(10.0, 4.5 + 1.4 * step, 0.0))
   (top, bottom) = (vec3(5.0, 0.0, 0.0), vec3(5.0, 9.0, 0.0))
   below = fragments_of([left, right, bottom])
   whole = fragments_of([left, top, right]) + below
-  cut_up = fan(vec3(5.0, 4.5 - 0.2 * step, 0.0), [left, top, right]) + below
+  (whole, fan(vec3(5.0, 4.5 - 0.2 * step, 0.0), [left, top, right]) + below)
+}
 
+test "a sliver that's far thinner than a pixel doesn't fold its surface" {
+  (whole, cut_up) = diamond(0.5.powi(each(4..=24)))
+  expect cut_up.sorted() == whole.sorted()
+}
+
+// This is where `shared_edge_is_seamless` stops. NOTES.md has it as an open question.
+test "a sliver that snapping turns over leaves no crack, but counts as a fold" {
+  (whole, cut_up) = diamond(1.0 / F64(subpixels))
   folded = whole.filter(((x, y, _)) => y == 4 and x is 5..=6)
   expect folded.size == 2 and cut_up.sorted() == (whole + folded + folded).sorted()
 }
