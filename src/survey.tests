@@ -40,7 +40,7 @@ pub fn Survey.generate(seed: u32) -> Survey {
 
   viewer = survey.viewer()
   var hits = List.filled(viewer.rays.size, List<Hit>())
-  for _ in 0..rng.between(4, 30) {
+  for _ in 0..rng.between(4, 50) {
     surface = Surface {
       corners: viewer.any_corners(edit rng),
       color: u32(rng.below(1 << 24)),
@@ -141,9 +141,15 @@ fn Survey.viewer(self) -> Viewer {
 fn Viewer.any_corners(self, edit rng: Rng) -> [Vector; 3] {
   center = @rays[rng.below(@rays.size)] + @back.scale(4.0 * rng.normal() * @pixel_side)
   radius = [0.05, 0.3, 3.0, 15.0, 40.0][rng.below(5)] * @pixel_side
-  (a, b) = (within_cube(edit rng), within_cube(edit rng))
-  offsets = [a, b, (a + b).scale(-1.0)]
-  three(at => (center + offsets[at].scale(radius)).over(@stretch))
+  (a, b) = (within_cube(edit rng).scale(radius), within_cube(edit rng).scale(radius))
+  hair = within_cube(edit rng).scale(0.003 * @pixel_side)
+  offsets = match rng.below(4) {
+    0 => [hair + a, hair - a, b]                           // An edge grazes the line of sight.
+    1 => [hair + a, hair - a, @back.scale(radius) - hair]  // It's seen almost edge on.
+    else => [a, b, (a + b).scale(-1.0)]
+  }
+
+  three(at => (center + offsets[at]).over(@stretch))
 }
 
 // In pixels: how far inside a surface's outline a ray passes, and where it meets its plane.
@@ -153,7 +159,7 @@ type Hit { inset: F64, depth: F64 }
 // such surface, since floats can't say what's right there. model.tests can, and covers edges and
 // ties.
 fn Hit.is_close_call(self, others: [Hit]) -> Bool {
-  @inset.abs() < 1.0 / 256.0
+  @inset.abs() < 1e-4
     or (@inset > 0.0 and others.any(other => (@depth - other.depth).abs() < 2.0 / 1024.0))
 }
 
