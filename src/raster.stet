@@ -12,7 +12,7 @@ import ./rect { Position, Rect }
 // the viewer.
 pub type Point = Vec3<F64>
 
-// How many pixels from the origin a corner may be, so that an edge's products fit in an Int, and a
+// How many pixels from the origin a corner may be, so that an edge's products fit in an i128, and a
 // depth in a Fragment.
 pub const reach = 2_000_000
 
@@ -20,17 +20,18 @@ pub fn is_in_reach(point: Point) -> Bool {
   point.x.abs() <= F64(reach) and point.y.abs() <= F64(reach) and point.z.abs() <= F64(reach)
 }
 
-// Corners are snapped to a grid of this many steps to the pixel, on which coverage is exact.
-const subpixels = 256
+// Corners are snapped to a grid of this many steps to the pixel, on which coverage is exact. It has
+// to be far finer than a step of depth, or moving an edge could change which surface is in front.
+const subpixels = 1 << 30
 const depth_steps_per_pixel = 1024.0
 
-type Subpixel = i32 where -reach * subpixels <= it <= reach * subpixels
+type Subpixel = Int where -reach * subpixels <= it <= reach * subpixels
 type Corner { x: Subpixel, y: Subpixel }
 
 fn snap(point: Point) -> Corner { Corner { x: to_subpixel(point.x), y: to_subpixel(point.y) } }
 
 fn to_subpixel(pixels: F64) -> Subpixel {
-  i32((pixels * F64(subpixels)).round().to_int() else panic("a corner is in reach"))
+  (pixels * F64(subpixels)).round().to_int() else panic("a corner is in reach")
 }
 
 fn center_of(pixel: Position) -> Int { pixel * subpixels + subpixels / 2 }
@@ -38,7 +39,7 @@ fn center_of(pixel: Position) -> Int { pixel * subpixels + subpixels / 2 }
 spec fn grid_center(pixel: Int) -> Int { pixel * subpixels + subpixels / 2 }
 
 // The first pixel whose center is at or past a place on the grid.
-fn first_pixel_from(place: Subpixel) -> Int { (Int(place) - subpixels / 2).ceil_div(subpixels) }
+fn first_pixel_from(place: Subpixel) -> Int { (place - subpixels / 2).ceil_div(subpixels) }
 
 // A triangle's depth, in steps. It comes from the corners before they're snapped, so that surfaces
 // in one plane tie however they're cut into triangles, and don't speckle.
@@ -142,8 +143,9 @@ fn first_column_from(upper: Corner, lower: Corner, y: Int) -> Int {
     is_on_or_right_of(upper, lower, column, y) == (column >= result)
   }
 
-  (run, drop) = (Int(lower.x) - upper.x, Int(lower.y) - upper.y)
-  ((Int(upper.x) - subpixels / 2) * drop + (y - upper.y) * run).ceil_div(drop * subpixels)
+  (run, drop) = (i128(lower.x - upper.x), i128(lower.y - upper.y))
+  crossing = (upper.x - subpixels / 2) * drop + (y - upper.y) * run
+  Int((crossing - 1).floor_div(drop * subpixels) + 1)
 }
 
 spec fn is_on_or_right_of(upper: Corner, lower: Corner, column: Int, y: Int) -> Bool {

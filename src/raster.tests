@@ -62,7 +62,7 @@ test "corners at the limit of reach" {
 
 test "a triangle that's seen edge on keeps to its corners' depths" {
   // These are in a line, until snapping moves the middle one onto a pixel's center.
-  nudge = 1.0 / 1024.0
+  nudge = 0.25 / F64(subpixels)
   corners = [
     vec3(0.5 - nudge, 0.0, 1.0),
     vec3(0.5 + nudge, 0.5, 9.0),
