@@ -98,6 +98,11 @@ test "an upright wall that's buried under sloping rock can't be seen from above"
   expect count_layers("{sloping_rock}\n{wall}", Viewpoint { bearing: 155.0, elevation: 90.0 }) == 0
 }
 
+test "a buried wall can't be seen when it's exactly in line with pixels' centers" {
+  wall = "triangle water -3 -2 -4  9 1 8  1 -1 -4"
+  expect count_layers("{sloping_rock}\n{wall}", Viewpoint { bearing: 180.0, elevation: 90.0 }) == 0
+}
+
 test "bedrock hides none of the water that lies on it, even beside an edge" {
   // The rock's north edge passes 1/1000 of a pixel below a row of centers.
   rock = "triangle rock -9 1.2428 0  9 1.2428 0  0 -9 0"
