@@ -1,4 +1,4 @@
-import random
+import random { Rng }
 import vectors { vec3 }
 import ./model { Spot, three }
 
@@ -69,6 +69,34 @@ test "a triangle that's seen edge on keeps to its corners' depths" {
     vec3(0.5 + 3.0 * nudge, 1.0, 2.0),
   ]
   expect fragments_of(corners) == [(0, 0, Fragment.at((reach + 1) * 1024, gray))]
+}
+
+// A triangle of any size and thinness, along a line through pixels' centers. Its corners may be in
+// line in depth too.
+fn any_sliver(edit rng: Rng) -> [Point; 3] {
+  center = vec3(5.5, 4.5, 1e6 * (rng.float() - 0.5))
+  along = vec3(F64(rng.between(-2, 2)), F64(rng.between(-2, 2)), 4.0 * rng.float() - 2.0)
+  length = 10.0.powi(rng.between(-3, 6))
+  (width, height) = (0.5.powi(rng.below(50)), length * 0.5.powi(rng.between(-50, 50).clamp(0, 50)))
+  three(_ => {
+    jitter = vec3(rng.float(), rng.float(), rng.float()).map(part => part - 0.5)
+    center + along.scale(length * (rng.float() - 0.5)) + jitter.times(vec3(width, width, height))
+  })
+}
+
+test "a fragment is on the same side of any plane as its triangle's three corners" (seed: u32) {
+  var rng = random.new(seed)
+  for _ in 0..50 {
+    corners = any_sliver(edit rng)
+    across = vec3(4.0 * rng.normal(), 4.0 * rng.normal(), 1.0)
+    for (x, y, found) in fragments_of(corners) {
+      z = F64(u64(found) >> 32) / 1024.0 - F64(reach)
+      gaps = corners.map(corner => across.dot(corner - vec3(F64(x) + 0.5, F64(y) + 0.5, z)))
+
+      // Rounding accounts for half a step of depth.
+      expect gaps.any(gap => gap < 0.6 / 1024.0) and gaps.any(gap => gap > -0.6 / 1024.0)
+    }
+  }
 }
 
 test "the order of a triangle's corners doesn't matter" (seed: u32) {
