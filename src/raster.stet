@@ -4,8 +4,8 @@
 // neighbor, so neither depends on where a tile begins.
 part proofs/raster
 
-import vectors { Vec3, is_finite }
-import ./fragment { Depth, Fragment, Paint, max_depth }
+import vectors { Vec3 }
+import ./fragment { Fragment, Paint, max_depth }
 import ./rect { Position, Rect }
 
 // In pixels: x is to the right of the picture's top left corner, y is below it, and z is away from
@@ -43,39 +43,34 @@ fn first_pixel_from(place: Subpixel) -> Int { (place - subpixels / 2).ceil_div(s
 
 // A triangle's depth, in steps. It comes from the corners before they're snapped, so that surfaces
 // in one plane tie however they're cut into triangles, and don't speckle.
-type DepthPlane { at_first_pixel: F64, per_column: F64, per_row: F64, near: Depth, far: Depth }
-  where near <= far
+type DepthPlane { at_first_pixel: F64, per_column: F64, per_row: F64 }
 
-fn DepthPlane.through(a: Point, b: Point, c: Point) -> DepthPlane {
-  normal = (b - a).cross(c - a)
-  per_column = slope(-normal.x, normal.z)
-  per_row = slope(-normal.y, normal.z)
-  DepthPlane {
-    at_first_pixel: to_depth_steps(a.z) + per_column * (0.5 - a.x) + per_row * (0.5 - a.y),
-    per_column,
-    per_row,
-    near: to_depth(min(a.z, min(b.z, c.z))),
-    far: to_depth(max(a.z, max(b.z, c.z))),
-  }
+fn DepthPlane.at(self, x: Position, y: Position) -> F64 {
+  @at_first_pixel + @per_row * F64(y) + @per_column * F64(x)
 }
 
-// A triangle that's seen edge on has no slope, though snapping may still give it a pixel.
-fn slope(rise: F64, run: F64) -> F64 {
-  steps = rise / run * depth_steps_per_pixel
-  if is_finite(steps) { steps } else { 0.0 }
+// The plane of a sliver, such as a face that's seen edge on, could give any depth at all. So it
+// keeps its corners' depths, which are slower to use.
+type Depths = plane(DepthPlane) | at_corners([F64; 3])
+
+// A sliver is about this many times as long, counting depth, as it looks wide. Short of that, a
+// plane magnifies rounding and snapping to far less than a step of depth.
+const sliver_ratio = 16_384.0
+
+fn Depths.of(a: Point, b: Point, c: Point) -> Depths {
+  steps = [to_depth_steps(a.z), to_depth_steps(b.z), to_depth_steps(c.z)]
+  normal = (b - a).cross(c - a)
+  length_squared = max((b - a).length_squared(), (c - a).length_squared())
+  if length_squared >= sliver_ratio * normal.z.abs() { return :at_corners(steps) }
+
+  per_column = -normal.x / normal.z * depth_steps_per_pixel
+  per_row = -normal.y / normal.z * depth_steps_per_pixel
+  at_first_pixel = steps[0] + per_column * (0.5 - a.x) + per_row * (0.5 - a.y)
+  :plane(DepthPlane { at_first_pixel, per_column, per_row })
 }
 
 // The extra half makes truncation round to the nearest step.
 fn to_depth_steps(z: F64) -> F64 { (z + F64(reach)) * depth_steps_per_pixel + 0.5 }
-
-fn to_depth(z: F64) -> Depth {
-  to_depth_steps(z).to_int(0, max_depth) else panic("a corner is in reach")
-}
-
-// Snapping can cover a pixel just outside the true triangle, where a steep plane would overshoot.
-fn DepthPlane.at(self, x: Position, y: Position) -> Depth {
-  (@at_first_pixel + @per_row * F64(y) + @per_column * F64(x)).to_int_clamped(@near, @far)
-}
 
 pub type Triangle {
   pub readonly bounds: Rect,
@@ -83,7 +78,7 @@ pub type Triangle {
   top: Corner,
   middle: Corner,
   bottom: Corner,
-  depth: DepthPlane,
+  depths: Depths,
 }
 
 // Puts corners in a fixed order, from the top down, so that the order in which they were listed
@@ -133,7 +128,7 @@ pub fn Triangle.of(corners: [Point; 3], paint: Paint, picture: Rect) -> Triangle
   if left >= right or first_row >= end_row { return none }
 
   bounds = Rect { left, top: first_row, right, bottom: end_row }
-  Triangle { bounds, paint, top, middle, bottom, depth: DepthPlane.through(a, b, c) }
+  Triangle { bounds, paint, top, middle, bottom, depths: Depths.of(a, b, c) }
 }
 
 // The first column whose center is on an edge or to its right, at a height on the grid.
@@ -202,7 +197,25 @@ pub inline fn Triangle.span(self, tile: Rect, y: Position) -> (Int, Int) {
 pub inline fn Triangle.fragment_at(self, x: Position, y: Position) -> Fragment {
   claim result.paint() == @paint
 
-  Fragment.at(@depth.at(x, y), @paint)
+  steps = match @depths {
+    :plane(plane) => plane.at(x, y)
+    :at_corners(depths) => @mean_at(depths, x, y)
+  }
+
+  Fragment.at(steps.to_int_clamped(0, max_depth), @paint)
+}
+
+// Weights each corner's depth by the area between a pixel's center and the opposite edge. The areas
+// are exact, so a pixel that's covered gets the depth of a place on the triangle.
+fn Triangle.mean_at(self, depths: [F64; 3], x: Position, y: Position) -> F64 {
+  top = doubled_area(@middle, @bottom, x, y)
+  middle = doubled_area(@bottom, @top, x, y)
+  bottom = doubled_area(@top, @middle, x, y)
+  (top * depths[0] + middle * depths[1] + bottom * depths[2]) / (top + middle + bottom)
+}
+
+fn doubled_area(a: Corner, b: Corner, x: Position, y: Position) -> F64 {
+  F64(i128(b.x - a.x) * (center_of(y) - a.y) - i128(b.y - a.y) * (center_of(x) - a.x))
 }
 
 // Twice the area of a, b and a place on the grid, which is positive if they go clockwise.

@@ -60,7 +60,7 @@ test "corners at the limit of reach" {
   expect_each_pixel_once(fan(each(rim[0], rim[1], vec3(3.5, 3.5, far), vec3(3.5, 3.5, -far)), rim))
 }
 
-test "a triangle that's seen edge on keeps to its corners' depths" {
+test "a triangle that's seen edge on has the depth of the part that's on the pixel" {
   // These are in a line, until snapping moves the middle one onto a pixel's center.
   nudge = 0.25 / F64(subpixels)
   corners = [
@@ -68,7 +68,7 @@ test "a triangle that's seen edge on keeps to its corners' depths" {
     vec3(0.5 + nudge, 0.5, 9.0),
     vec3(0.5 + 3.0 * nudge, 1.0, 2.0),
   ]
-  expect fragments_of(corners) == [(0, 0, Fragment.at((reach + 1) * 1024, gray))]
+  expect fragments_of(corners) == [(0, 0, Fragment.at((reach + 9) * 1024, gray))]
 }
 
 // A triangle of any size and thinness, along a line through pixels' centers. Its corners may be in
