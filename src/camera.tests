@@ -83,8 +83,8 @@ test "however fine a mesh is, it gives a pixel the same one layer" {
   expect drawn.pixels == [render.Pixel { color: [131, 63, 0], layers: 1 }]
 }
 
-fn count_layers(lines: Str, from: Viewpoint) -> Int {
-  header = "frame -10 -10 -10 10 10 10\nmaterial rock #808080 100%\nmaterial water #0000ff 50%"
+fn count_layers(lines: Str, from: Viewpoint, frame: Str = "-10 -10 -10 10 10 10") -> Int {
+  header = "frame {frame}\nmaterial rock #808080 100%\nmaterial water #0000ff 50%"
   canvas = render.Canvas { width: 40, height: 40, background: 0, tile_side: 64, pool: 4096 }
   drawn = render.draw(project(scene.parse("{header}\n{lines}"), from, canvas.bounds()), canvas)
   drawn.pixels.sum(pixel => Int(pixel.layers))
@@ -109,4 +109,13 @@ test "bedrock hides none of the water that lies on it, even beside an edge" {
   water = "triangle water -90 -90 0  90 -90 0  0 90 0"
   from = Viewpoint { bearing: 180.0, elevation: 15.0 }
   expect count_layers("{rock}\n{water}", from) == count_layers(water, from)
+}
+
+test "water shows on bedrock at map coordinates, whose decimals a float only comes close to" {
+  // Each pixel's true depth is halfway between two steps.
+  frame = "0 4999997.952 -1  4.096 5000002.048 1"
+  rock = "triangle rock -90 4999990.1 -9.899  90 4999990.1 -9.899  0 5000090.1 90.101"
+  water = "triangle water -90 4999990 -9.999  90 4999990 -9.999  0 5000090 90.001"
+  from = Viewpoint { bearing: 180.0, elevation: each(90.0, -90.0) }
+  expect count_layers("{rock}\n{water}", from, frame) == 1600
 }
