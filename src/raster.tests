@@ -54,6 +54,39 @@ test "however a plane is cut up, it covers each pixel once, at the same depth" (
   expect found == fan(on_slope(4.5, 4.5), rim)
 }
 
+// The fragment at one pixel of a sloping plane, whose triangle is cut by `seed`.
+fn fragment_on_slope(paint: Paint, further: F64, seed: u32) -> Fragment {
+  var rng = random.new(seed)
+  rim = [(-2.0, -2.0), (30.0, -2.0), (-2.0, 30.0)]
+  corners = three(at => {
+    on_slope(rim[at].0 + rng.float(), rim[at].1 + rng.float()) + vec3(0.0, 0.0, further)
+  })
+
+  triangle = Triangle.of(corners, paint, picture) else panic("it fills the picture")
+  triangle.fragment_at(5, 4)
+}
+
+test "wherever a depth is rounded, rock shows what's on it and hides what's behind" (
+  depth: i16,
+  rock_seed: u32,
+  water_seed: u32,
+) {
+  // Closes in on the two sides of a place where the rock's depth takes a step.
+  basalt = fragment.paint(0x303030, 255)
+  var near = F64(depth), far = near + 1.0
+  first = fragment_on_slope(basalt, near, rock_seed)
+  for _ in 0..50 {
+    middle = (near + far) / 2.0
+    if fragment_on_slope(basalt, middle, rock_seed) == first { near = middle } else { far = middle }
+  }
+
+  for place in [near, far] {
+    rock = fragment_on_slope(basalt, place, rock_seed)
+    expect fragment_on_slope(gray, place + 1e-7, water_seed) < rock
+    expect fragment_on_slope(gray, place + 1e-3, water_seed) > rock
+  }
+}
+
 test "corners at the limit of reach" {
   far = F64(reach)
   rim = [vec3(-far, -far, -far), vec3(far, -far, far), vec3(far, far, -far), vec3(-far, far, far)]
