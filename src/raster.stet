@@ -57,8 +57,17 @@ type Depths = plane(DepthPlane) | at_corners([F64; 3])
 // plane magnifies rounding and snapping to far less than a step of depth.
 const sliver_ratio = 16_384.0
 
-fn Depths.of(a: Point, b: Point, c: Point) -> Depths {
-  steps = [to_depth_steps(a.z), to_depth_steps(b.z), to_depth_steps(c.z)]
+// An opaque face is set back by this many pixels, which is more than a float's error. So a layer
+// that lies on it is never rounded to the step behind.
+const opaque_setback = 2.5e-7
+
+fn Depths.of(a: Point, b: Point, c: Point, paint: Paint) -> Depths {
+  setback = if paint.is_opaque() { opaque_setback } else { 0.0 }
+  steps = [
+    to_depth_steps(a.z + setback),
+    to_depth_steps(b.z + setback),
+    to_depth_steps(c.z + setback),
+  ]
   normal = (b - a).cross(c - a)
   length_squared = max((b - a).length_squared(), (c - a).length_squared())
   if length_squared >= sliver_ratio * normal.z.abs() { return :at_corners(steps) }
@@ -128,7 +137,7 @@ pub fn Triangle.of(corners: [Point; 3], paint: Paint, picture: Rect) -> Triangle
   if left >= right or first_row >= end_row { return none }
 
   bounds = Rect { left, top: first_row, right, bottom: end_row }
-  Triangle { bounds, paint, top, middle, bottom, depths: Depths.of(a, b, c) }
+  Triangle { bounds, paint, top, middle, bottom, depths: Depths.of(a, b, c, paint) }
 }
 
 // The first column whose center is on an edge or to its right, at a height on the grid.
