@@ -93,6 +93,12 @@ test "corners at the limit of reach" {
   expect_each_pixel_once(fan(each(rim[0], rim[1], vec3(3.5, 3.5, far), vec3(3.5, 3.5, -far)), rim))
 }
 
+test "depth keeps its steps out to the limit of reach" {
+  z = each(-reach, 1 - reach, reach - 1, reach)
+  corners = [vec3(0.0, 0.0, F64(z)), vec3(1.5, 0.0, F64(z)), vec3(0.0, 1.5, F64(z))]
+  expect fragments_of(corners) == [(0, 0, Fragment.at((reach + z) * 1024, gray))]
+}
+
 test "a triangle that's seen edge on has the depth of the part that's on the pixel" {
   // These are in a line, until snapping moves the middle one onto a pixel's center.
   nudge = 0.25 / F64(subpixels)
@@ -119,9 +125,18 @@ fn any_sliver(edit rng: Rng) -> [Point; 3] {
 
 test "a fragment is on the same side of any plane as its triangle's three corners" (seed: u32) {
   var rng = random.new(seed)
-  for _ in 0..50 {
+  for _ in 0..500 {
     corners = any_sliver(edit rng)
-    across = vec3(4.0 * rng.normal(), 4.0 * rng.normal(), 1.0)
+
+    // A plane that runs along an edge fits most tightly, so it's used unless it's edge on itself.
+    tilted = vec3(4.0 * rng.normal(), 4.0 * rng.normal(), 1.0)
+    fitted = (corners[1] - corners[0]).cross(tilted)
+    across = if fitted.length() < 1000.0 * fitted.z.abs() {
+      fitted.scale(1.0 / fitted.z)
+    } else {
+      tilted
+    }
+
     for (x, y, found) in fragments_of(corners) {
       z = F64(u64(found) >> 32) / 1024.0 - F64(reach)
       gaps = corners.map(corner => across.dot(corner - vec3(F64(x) + 0.5, F64(y) + 0.5, z)))

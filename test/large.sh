@@ -12,6 +12,12 @@ draw() {
 "$PROGRAM" sample --detail 150 > island.scene
 draw first island.scene
 
+# The defaults are those in README.md.
+draw spelled island.scene --width 1600 --height 1200 --bearing 155 --elevation 15 \
+  --tile 64 --pool 24576
+cmp first.png spelled.png
+cmp first-map.png spelled-map.png
+
 # Reordering the triangles changes nothing. Sorting by a coordinate interleaves the surfaces.
 LC_ALL=C sort -k 4 island.scene | draw reordered -
 cmp first.png reordered.png
@@ -41,6 +47,19 @@ cmp first.png buried.png
 cmp first-map.png buried-map.png
 
 draw largest island.scene --width 16384 --height 16384
+
+# Someone else's decompressor finds all of its rows, and agrees with its checksum.
+python3 - <<END
+import zlib
+
+data, at, size, stream = open("largest.png", "rb").read(), 8, 0, zlib.decompressobj()
+while at < len(data):
+    end = at + 8 + int.from_bytes(data[at:at + 4], "big")
+    if data[at + 4:at + 8] == b"IDAT":
+        size += len(stream.decompress(data[at + 8:end]))
+    at = end + 4
+assert stream.eof and size == 16384 * (1 + 3 * 16384)
+END
 
 # One pixel's list can fill the whole pool.
 {
