@@ -2,7 +2,8 @@
 
 ## Open questions
 - **What if one pixel alone has more layers than the pool has entries?** It can't be split. The command then writes nothing, names the most crowded pixel, and says what size of pool would do.
-- **Does rule 6 have to hold for slivers thinner than about 1/256 of a pixel?** Snapping corners to that grid can turn one over. There's still no crack, but a pixel whose center falls in the sliver sees a fold, and gets three layers of that surface in place of one. A finer grid would make that rarer without ruling it out, and would cost speed or reach.
+- **Is 1/1024 of a pixel's width close enough to count as touching?** Depth is rounded to that, so a surface that's less far behind an opaque one may tie with it and show, despite rule 3. In the sample, seen from above, that's about 0.3 mm of height. Some tolerance is needed for water that lies on bedrock to show. A finer one would take larger pool entries, or less reach.
+- **Does rule 6 have to hold for slivers thinner than about a billionth of a pixel?** Snapping corners to that grid can turn one over. There's still no crack, but a pixel whose center falls in the sliver sees a fold, and gets three layers of that surface in place of one. Likewise, a face that's seen exactly edge on can get pixels whose centers are in line with it. Ruling those out would take a camera with exact arithmetic.
 - **What format do the engineers' models come in?** The spec names none, so scenes are plain text, with a line for each triangle.
 
 ## Rules that must always hold
@@ -20,6 +21,6 @@
 - The frame only aims the camera. Triangles outside it are drawn wherever they fall in the picture.
 - Depth is rounded to 1/1024 of a pixel's width. At one depth, the less opaque surface is in front, and then the one whose color is the lower number. So water that lies right on bedrock shows.
 - A scene is refused if a corner is more than 2,000,000 pixels from the picture's top left corner, across, down or in depth.
-- Each output is replaced whole, the view first. If the map then can't be saved, the new view stays, and the command fails.
-- An output that would overwrite the scene or the other output is refused.
+- Each output is replaced whole, or written in order if it's a pipe, the view first. If the map then can't be saved, the new view stays, and the command fails.
+- An output that would overwrite the scene or the other output is refused, even if the scene is redirected to standard input.
 - A line on standard error gives the most crowded pixel, counted from (0, 0) at the top left, and the number of splits.

@@ -82,7 +82,7 @@ pub proof fn nearer_is_in_front(near: Depth, far: Depth, a: Paint, b: Paint, bac
   claim Fragment.at(far, b) < Fragment.background(background)
 }
 
-// Water that lies right on the bedrock can still be seen.
+// Water that has the same depth as the bedrock can still be seen.
 pub proof fn touching_an_opaque_surface_is_in_front(depth: Depth, water: Paint, rock: Paint) {
   require rock.is_opaque(), not water.is_opaque()
 

@@ -149,7 +149,7 @@ fn first_column_from(upper: Corner, lower: Corner, y: Int) -> Int {
 
   (run, drop) = (i128(lower.x - upper.x), i128(lower.y - upper.y))
   crossing = (upper.x - subpixels / 2) * drop + (y - upper.y) * run
-  Int((crossing - 1).floor_div(drop * subpixels) + 1)
+  Int((crossing - 1).floor_div(drop * subpixels) + 1)  // This rounds up.
 }
 
 spec fn is_on_or_right_of(upper: Corner, lower: Corner, column: Int, y: Int) -> Bool {
