@@ -1,26 +1,40 @@
 # Notes
 
 ## Open questions
-- **What if one pixel alone has more layers than the pool has entries?** It can't be split. The command then writes nothing, names the most crowded pixel, and says what size of pool would do.
-- **Is 1/1024 of a pixel's width close enough to count as touching?** Depth is rounded to that, so a surface that's less far behind an opaque one may tie with it and show, despite rule 3. In the sample, seen from above, that's about 0.3 mm of height. Some tolerance is needed for water that lies on bedrock to show. A finer one would take larger pool entries, or less reach.
-- **Does rule 6 have to hold for slivers thinner than about a billionth of a pixel?** Snapping corners to that grid can turn one over. There's still no crack, but a pixel whose center falls in the sliver sees a fold, and gets three layers of that surface in place of one. Likewise, a face that's seen exactly edge on can get pixels whose centers are in line with it. Ruling those out would take a camera with exact arithmetic.
-- **What format do the engineers' models come in?** The spec names none, so scenes are plain text, with a line for each triangle.
+- **Should two materials at one height both show on a well?** Their collars fill the same space, so they tie like any other surfaces, and only one is seen. The log has both.
 
 ## Rules that must always hold
-1. Reordering the triangles never changes a pixel, in the view or in the map.
+1. Reordering a scene's lines changes no log and no pixel, in the view, its labels or the map.
 2. No visible layer is silently discarded: I get every layer, blended in order of depth, or an error.
-3. Nothing behind an opaque surface affects the color in front.
+3. Nothing behind an opaque surface affects the color in front, to within the depth tolerance below.
 4. A tile that exhausts the pool is split and redrawn, and looks just as it would have with room to spare.
 5. The pool never grows.
-6. Triangles that share an edge leave no crack and no doubled line between them.
+6. Triangles that share an edge leave no crack and no doubled line between them, but for the limit on slivers below.
+7. A well's log shows every crossing exactly once, and invents none, even where the well meets a shared edge or corner.
+8. A scene without wells, drawn without labels, gives the same pictures as it did before there were wells.
+9. Names stay whole, and clear of each other and the key. Whatever is left out for lack of room is named on standard error.
+10. Labels change only the pixels that they're drawn on, and never the map or the summary line.
 
 ## Other rules
+- Scenes are plain text, with a line for each triangle or well.
+- A pixel with more layers than the pool has entries can't be split. The command then writes nothing, names the most crowded pixel, and says what size of pool would do.
 - The view has no perspective. Each pixel is sampled once, at its center, so edges aren't smoothed.
 - A layer is a surface with one opacity, whatever the thickness behind it. A closed body counts as two layers, its front and its back.
 - Both sides of a triangle are drawn. A lamp above the viewer's left shoulder leaves each between half and all of its color.
 - The frame only aims the camera. Triangles outside it are drawn wherever they fall in the picture.
 - Depth is rounded to 1/1024 of a pixel's width. At one depth, the less opaque surface is in front, and then the one whose color is the lower number. So water that lies right on bedrock shows.
-- A scene is refused if a corner is more than 2,000,000 pixels from the picture's top left corner, across, down or in depth.
+- That step is the depth tolerance: a surface that's less far behind an opaque one may tie with it and show. In the sample, seen from above, it's about 0.3 mm of height.
+- The limit on slivers: snapping can turn over a triangle that's thinner than about a billionth of a pixel. There's still no crack, but a pixel whose center falls in it gets three layers of that surface in place of one. A face that's seen exactly edge on can get pixels whose centers are in line with it.
+- A scene is refused if a corner is more than 2,000,000 pixels from the picture's top left corner, across, down or in depth. That goes for a drawn well's column and collars too, but not for `log`.
 - Each output is replaced whole, or written in order if it's a pipe, the view first. If the map then can't be saved, the new view stays, and the command fails.
 - An output that would overwrite the scene or the other output is refused, even if the scene is redirected to standard input.
 - A line on standard error gives the most crowded pixel, counted from (0, 0) at the top left, and the number of splits.
+- A log rounds numbers with more than three decimals to the nearest thousandth. The refusals and the column go by the numbers as they're written.
+- A collar is centered at its row's rounded height. It's a surface of its own, so it shows wherever it sticks out of opaque rock, even if the triangle that it marks is buried.
+- A column or a collar has flat sides, enough of them to be within 1/16 of a pixel of round.
+- The sample's intakes are open tubes of triangles, so they're in no log, and can't be seen from straight above.
+- A well's top that lies on an opaque triangle, to within 1/1024 of a pixel, isn't behind it. Columns and collars never hide a name.
+- The key is one column. A material whose row would pass the picture's right or bottom edge is left out.
+- Names keep off the tops of other named wells, unless more of them fit by covering some. Where two names want one place, the well that's higher in the picture keeps it, and then the first in byte order.
+- A line to a well passes under the key and the names, where it can't avoid them.
+- Lettering shows control characters, and bytes that aren't UTF-8, as `?` too. The log prints names as they're written.
