@@ -8,11 +8,13 @@ import ./island
 import ./png
 import ./pool { Capacity }
 import ./render { Canvas, Picture, Side }
-import ./scene
+import ./scene { Scene }
+import ./well_log
 
 // Draws rock layers, water tables and wells that show through one another.
 type Command =
   | draw(scene: cli.FileOrDash, Draw)  // draw a scene file, or standard input for -
+  | log(scene: cli.FileOrDash)         // print what each of a scene's wells passes through
   | sample(Sample)                     // print the scene of a made-up island
 
 data Draw {
@@ -39,9 +41,14 @@ Draw is cli.Cli
 Sample is cli.Cli
 
 // Each case holds the message for the user.
-type Failure = cannot_draw(Text) | bad_arguments(Text) | cannot_write(Text)
+type Failure = bad_scene(Text) | bad_arguments(Text) | cannot_write(Text)
 
-fn render_scene(text: [u8], options: Draw) -> Picture fails Failure {
+fn read_scene(source: Path?) -> Scene fails Failure {
+  text = io.reader_or_stdin(source).read_all() catch e { fail :bad_arguments("{e}") }
+  scene.parse(text) catch e { fail :bad_scene("{e}") }
+}
+
+fn render_scene(parsed: Scene, options: Draw) -> Picture fails Failure {
   claim before render.draw(_, used) {
     used.width == options.width
       and used.height == options.height
@@ -49,7 +56,6 @@ fn render_scene(text: [u8], options: Draw) -> Picture fails Failure {
       and used.pool == options.pool
   }
 
-  parsed = scene.parse(text) catch e { fail :cannot_draw("{e}") }
   canvas = Canvas {
     width: options.width,
     height: options.height,
@@ -59,9 +65,9 @@ fn render_scene(text: [u8], options: Draw) -> Picture fails Failure {
   }
 
   from = Viewpoint { bearing: F64(options.bearing), elevation: F64(options.elevation) }
-  triangles = camera.project(parsed, from, canvas.bounds()) catch e { fail :cannot_draw("{e}") }
+  triangles = camera.project(parsed, from, canvas.bounds()) catch e { fail :bad_scene("{e}") }
   render.draw(triangles, canvas) catch worst {
-    fail :cannot_draw("{worst}, so this view needs --pool {worst.layers} or more")
+    fail :bad_scene("{worst}, so this view needs --pool {worst.layers} or more")
   }
 }
 
@@ -104,8 +110,7 @@ fn draw(source: Path?, options: Draw) fails Failure {
   (view, map) = (options.view.path(), options.map.path())
   refuse_clash(source, view, map)
 
-  text = io.reader_or_stdin(source).read_all() catch e { fail :bad_arguments("{e}") }
-  picture = render_scene(text, options)
+  picture = render_scene(read_scene(source), options)
   view_png = png.encode(picture.width, picture.height, at => picture.pixels[at].color)
   map_png = png.encode(picture.width, picture.height, at => crowding.map_color(picture.pixels[at]))
 
@@ -121,6 +126,15 @@ fn draw(source: Path?, options: Draw) fails Failure {
   Log.line(system.unquoted_line(summary))
 }
 
+fn print_logs(source: Path?) fails Failure {
+  parsed = read_scene(source)
+  for log in well_log.of_scene(parsed) {
+    io.write_stdout(log.text(parsed.materials)) catch e {
+      fail :cannot_write("the log is incomplete: {e}")
+    }
+  }
+}
+
 fn print_sample(options: Sample) fails Failure {
   io.with_stdout(add => add(island.scene_text(options.detail))) catch e {
     fail :cannot_write("the scene is incomplete: {e}")
@@ -130,6 +144,7 @@ fn print_sample(options: Sample) fails Failure {
 fn run(command: Command) fails Failure {
   match command {
     :draw(source, options) => draw(source.path(), options)
+    :log(source) => print_logs(source.path())
     :sample(options) => print_sample(options)
   }
 }
@@ -142,7 +157,7 @@ fn main() -> u8 {
   command = cli.read<Command>("groundwater") catch e { return cli.report(e) }
   run(command) catch failure {
     return match failure {
-      :cannot_draw(message) => report(1, message)
+      :bad_scene(message) => report(1, message)
       :bad_arguments(message) => report(2, message)
       :cannot_write(message) => report(3, message)
     }

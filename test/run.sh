@@ -71,3 +71,11 @@ for pipe in /dev/stdout /dev/fd/3; do
   } 4> code | true
   test "$(cat code)" = 3
 done
+
+# So is a log that can't be printed, and names are printed as they're written.
+printf 'frame 0 0 0 1 1 1\nmaterial m #000000 0%%\nwell caf\351 m 0 0 1 0 1\n' > well.scene
+printf 'well caf\351\n  0.00 1.00 (top)\n  1.00 0.00 (bottom)\n' > expected
+"$PROGRAM" log well.scene | cmp - expected
+code=0
+"$PROGRAM" log well.scene > /dev/full 2> err || code=$?
+test "$code" = 3
