@@ -1,8 +1,9 @@
-// Turns a scene's faces into shaded triangles in the picture. The view has no perspective, so two
-// wells of one depth look equally long.
+// Turns a scene's faces and wells into shaded triangles in the picture. The view has no
+// perspective, so two wells of one depth look equally long.
 import parallel
 import vectors { Vec3, is_finite, vec3 }
 import ./color
+import ./columns
 import ./fragment { Paint }
 import ./raster { Point, Triangle }
 import ./rect { Rect }
@@ -57,6 +58,9 @@ fn Camera.new(scene: Scene, from: Viewpoint, picture: Rect) -> Camera fails Unvi
 
 // How long a box of this size is along an axis.
 fn extent(size: Vec3<F64>, axis: Vec3<F64>) -> F64 { size.dot(axis.map(part => part.abs())) }
+
+// How many pixels wide a unit of the scene looks.
+fn Camera.scale(self) -> F64 { @right.length() }
 
 fn Camera.project(self, place: Place) -> Point {
   offset = place - @target
@@ -140,7 +144,14 @@ fn Camera.one_batch(self, faces: [Face], picture: Rect) -> List<Triangle> fails 
 }
 
 pub fn project(scene: Scene, from: Viewpoint, picture: Rect) -> List<Triangle> fails Unviewable {
-  Camera(scene, from, picture).triangles(scene.faces, picture)
+  camera = Camera(scene, from, picture)
+  var triangles = camera.triangles(scene.faces, picture)
+  of_wells = parallel.map(columns.of_scene(scene), cylinder => {
+    camera.one_batch(cylinder.faces(camera.scale()), picture)
+  })
+
+  for batch in take of_wells { triangles.append(batch) }
+  triangles
 }
 
 proof fn batches_join_up(

@@ -323,3 +323,11 @@ test "log and draw refuse the same scenes, in the same words" with scenarios {
 test "log prints nothing for a scene without wells" with scenarios {
   with_tool(() => { expect run_command("log scene") == CommandResult {} })
 }
+
+test "a column takes entries in the pool, like any other surface" with scenarios {
+  with_tool(() => {
+    command = "draw - {outputs} --width 40 --height 40 --elevation 90 --pool 1"
+    result = run_command(command, input: "{school} 5 5 0 -8 2\n")
+    expect_refusal(result, 1, "pixel (19, 14) has 2 layers, so this view needs --pool 2 or more")
+  })
+}

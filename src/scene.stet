@@ -16,6 +16,8 @@ pub type Name = List<u8>
 
 pub data Material { name: Name, paint: Paint }
 
+pub fn Material.is_shown(self) -> Bool { @paint.opacity() > 0 }
+
 // A position in a scene's materials, so ids are in byte order of name.
 pub type MaterialId = u32
 

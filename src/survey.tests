@@ -59,6 +59,12 @@ pub fn Survey.generate(seed: u32) -> Survey {
   survey
 }
 
+// It has no surfaces, and its frame runs from -10 to 10.
+pub fn Survey.of_cube(side: Int, bearing: Int, elevation: Int, exaggeration: F64) -> Survey {
+  (low, high) = (vec3(-10.0, -10.0, -10.0), vec3(10.0, 10.0, 10.0))
+  Survey { width: side, height: side, bearing, elevation, low, high, exaggeration, background: 0 }
+}
+
 pub fn Survey.options(self) -> Text {
   "--width {@width} --height {@height} --bearing {@bearing} --elevation {@elevation}"
 }
@@ -96,7 +102,7 @@ pub fn Survey.look(self) -> List<Seen> {
 }
 
 // Its vectors are in the scene's space, once heights have been stretched.
-type Viewer {
+pub data Viewer {
   stretch: Vector,
   right: Vector,
   up: Vector,
@@ -110,7 +116,7 @@ fn compass(bearing: Int, elevation: Int) -> Vector {
   vec3(turn.sin() * tilt.cos(), turn.cos() * tilt.cos(), tilt.sin())
 }
 
-fn Survey.viewer(self) -> Viewer {
+pub fn Survey.viewer(self) -> Viewer {
   stretch = vec3(1.0, 1.0, @exaggeration)
   (back, right) = (compass(@bearing, @elevation), compass(@bearing - 90, 0))
   up = back.cross(right)

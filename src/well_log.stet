@@ -49,6 +49,8 @@ fn add_face(edit logs: [WellLog], lines: [Plumb], face: Face) {
   }
 }
 
+pub fn WellLog.height_at(self, depth: Int) -> Int { rounded(@well.top) - depth }
+
 fn WellLog.bottom_depth(self) -> Int { rounded(@well.top) - rounded(@well.bottom) }
 
 // The rows between (top) and (bottom).
@@ -68,5 +70,5 @@ pub fn WellLog.text(self, materials: [Material]) -> List<u8> {
 type Length = Decimal(2)
 
 fn WellLog.line(self, depth: Int, what: [u8]) -> List<u8> {
-  concat(["  {Length.units(depth)} {Length.units(rounded(@well.top) - depth)} ", what, "\n"])
+  concat(["  {Length.units(depth)} {Length.units(@height_at(depth))} ", what, "\n"])
 }

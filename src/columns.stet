@@ -1,0 +1,92 @@
+// Turns a well into faces: a column, and a collar wherever it passes through something.
+import math { pi, tau }
+import vectors { vec3 }
+import ./color
+import ./fragment { Paint }
+import ./raster
+import ./scene { Face, MaterialId, Scene, Well }
+import ./well_log { WellLog }
+
+pub fn is_drawn(well: Well, scene: Scene) -> Bool { scene.materials[well.material].is_shown() }
+
+// It's upright, and closed at both ends. `line` is its well's, in the scene.
+pub type Cylinder {
+  x: F64,
+  y: F64,
+  top: F64,
+  bottom: F64,
+  radius: F64,
+  material: MaterialId,
+  paint: Paint,
+  line: Size,
+}
+
+pub fn of_scene(scene: Scene) -> List<Cylinder> {
+  well_log.of_scene(scene).flat_map(log => of_well(log, scene))
+}
+
+fn of_well(log: WellLog, scene: Scene) -> List<Cylinder> {
+  if not is_drawn(log.well, scene) { return [] }
+
+  Well { x, y, top, bottom, radius, material, line, .. } = log.well
+  paint = scene.materials[material].paint
+  column = Cylinder { x, y, top, bottom, radius, material, paint, line }
+
+  var found: List<Cylinder> = [column]
+  half_height = radius / scene.exaggeration / 2.0
+  for row in log.drilled() {
+    crossed = scene.materials[row.material]
+    if not crossed.is_shown() { continue }
+
+    height = F64(log.height_at(row.depth)) / 100.0
+    found.push(Cylinder {
+      ..column,
+      top: height + half_height,
+      bottom: height - half_height,
+      radius: 2.0 * radius,
+      material: row.material,
+      paint: fragment.paint(crossed.paint.color(), color.opaque),
+    })
+  }
+
+  found
+}
+
+// `scale` is how many pixels wide a unit of the scene looks.
+pub fn Cylinder.faces(self, scale: F64) -> List<Face> {
+  sides = count_sides(@radius * scale)
+  rim = List.filled_by(sides, side => {
+    angle = tau * F64(side) / F64(sides)
+    (@x + @radius * angle.cos(), @y + @radius * angle.sin())
+  })
+
+  (top_center, bottom_center) = (vec3(@x, @y, @top), vec3(@x, @y, @bottom))
+  var found = List<Face>()
+  for side, (x, y) in rim {
+    (next_x, next_y) = rim[(side + 1) % sides]
+    (top, next_top) = (vec3(x, y, @top), vec3(next_x, next_y, @top))
+    (bottom, next_bottom) = (vec3(x, y, @bottom), vec3(next_x, next_y, @bottom))
+    for corners in [
+      [top_center, top, next_top],
+      [top, bottom, next_top],
+      [next_top, bottom, next_bottom],
+      [bottom_center, next_bottom, bottom],
+    ] {
+      found.push(Face { corners, material: @material, paint: @paint, line: @line })
+    }
+  }
+
+  found
+}
+
+// How many pixels a flat side may be from the true circle.
+const max_flat = 1.0 / 16.0
+
+// The camera refuses any column that's wider than this, so it needs no more sides.
+const max_radius = 2.0 * F64(raster.reach)
+
+// The count is a multiple of four, so that a column is as wide as it's long from above.
+fn count_sides(radius_in_pixels: F64) -> Int {
+  needed = pi * (min(radius_in_pixels, max_radius) / (2.0 * max_flat)).sqrt()
+  max(needed.ceil().to_int() else panic("the radius is finite"), 8).round_up(4)
+}

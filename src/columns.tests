@@ -1,0 +1,136 @@
+import random
+import vectors { Vec3 }
+import ./camera { Viewpoint }
+import ./render { Canvas, Picture }
+import ./survey { Survey, Viewer }
+
+const cube = "frame -10 -10 -10 10 10 10\nbackground #000000"
+
+fn drawn(text: Str, bearing: Int, elevation: Int, side: render.Side = 40) -> Picture {
+  canvas = Canvas { width: side, height: side, background: 0, tile_side: 64, pool: 4096 }
+  from = Viewpoint { bearing: F64(bearing), elevation: F64(elevation) }
+  render.draw(camera.project(scene.parse(text), from, canvas.bounds()), canvas)
+}
+
+test "a column is round to a sixteenth of a pixel, at any size" {
+  radius = 2.0.pow(F64(each(-20..42)) / 2.0)
+  expect radius * (1.0 - (pi / F64(count_sides(radius))).cos()) <= 1.0 / 16.0
+}
+
+test "a translucent column is two layers or none, even when its corners are on pixels' centers" {
+  text = "{cube}\nmaterial glass #ffffff 50%\nwell w glass 0 0 {each(0, 7)} -7 5"
+  picture = drawn(text, each(0, 45, 90, 155), each(-90, -45, 0, 45, 90), side: 41)
+  expect picture.pixels.all(pixel => pixel.layers == 0 or pixel.layers == 2)
+  expect picture.pixels[21 * 41 + 20].layers == 2
+}
+
+test "a well that's out of reach is refused by its line, unless it isn't drawn" {
+  well = "well w steel {each("1e9 0 1 0 1", "0 0 1 -1e9 1", "0 0 1 0 1e9")}"
+  expect drawn(
+    "{cube}\n{well}\nmaterial steel #ffffff 1%",
+    155,
+    15,
+  ) fails camera.Unviewable.too_far(3)
+  expect drawn("{cube}\n{well}\nmaterial steel #ffffff 0%", 155, 15) == drawn(cube, 155, 15)
+}
+
+// A true cylinder, in the viewer's space. Shading and black glass leave a hue's channels lit.
+data Solid { center: Vec3<F64>, radius: F64, half_height: F64, hue: Int, is_opaque: Bool }
+
+// The depths at which a ray enters and leaves it, once it's grown by a margin.
+fn Solid.passage(self, viewer: Viewer, ray: Vec3<F64>, margin: F64) -> (F64, F64)? {
+  (start, step) = (ray - @center, viewer.back.scale(-1.0))
+  nearest = -start.xy().dot(step.xy()) / step.xy().length_squared()
+  miss = (start.xy() + step.xy().scale(nearest)).length()
+  if miss >= @radius + margin { return none }
+
+  half_chord = ((@radius + margin).powi(2) - miss.powi(2)).sqrt() / step.xy().length()
+  (middle, half_slab) = (-start.z / step.z, (@half_height + margin / 100.0) / step.z.abs())
+  (enter, leave) =
+    (max(nearest - half_chord, middle - half_slab), min(nearest + half_chord, middle + half_slab))
+  if enter < leave { (enter, leave) } else { none }
+}
+
+// A pixel's hue and its count of layers, or none if flat sides or a tie could settle them.
+fn look(solids: [Solid], viewer: Viewer, ray: Vec3<F64>) -> (Int, Int)? {
+  // Each has the least and the most that its depth could be.
+  var surfaces = List<(F64, F64, Int)>()
+  for at, solid in solids {
+    outer = solid.passage(viewer, ray, 0.002 * viewer.pixel_side) else continue
+    inner = try solid.passage(viewer, ray, -0.07 * viewer.pixel_side)
+    surfaces.extend([(outer.0, inner.0, at), (inner.1, outer.1, at)])
+  }
+
+  surfaces.sort()
+  for layers, (_, most, at) in surfaces {
+    if surfaces.get(layers + 1) is some(next) and next.0 < most + 0.002 * viewer.pixel_side {
+      return none
+    }
+
+    if solids[at].is_opaque { return (solids[at].hue, layers) }
+  }
+
+  (0, surfaces.size)
+}
+
+table Stuff | look: Str      | hue: Int {
+  glass     | "#000000 10%"  | 0
+  steel     | "#ffffff 100%" | 7
+  air       | "#ff00ff 0%"   | 5
+  clay      | "#ff0000 30%"  | 4
+  moss      | "#00ff00 100%" | 2
+  water     | "#0000ff 1%"   | 1
+}
+
+test "wells look as they do when rays are cast at true cylinders" (seed: u32) {
+  var rng = random.new(seed)
+  (bearing, elevation) = (rng.between(0, 360), rng.between(1, 89) * (2 * rng.below(2) - 1))
+  exaggeration = 2.0.pow(3.0 * rng.float() - 1.5)
+  viewer = Survey.of_cube(40, bearing, elevation, exaggeration).viewer()
+
+  var lines = Stuff.all.map(stuff => "material {stuff.name} {stuff.look}"), solids = List<Solid>()
+  for well in 0..3 {
+    (x, y) = (F64(6 * well - 6), F64(rng.between(-8, 8)))
+    (top, bottom) = (F64(rng.between(1, 9)), F64(rng.between(-9, 0)))
+    (radius, casing) = (1.0 + 2.0 * rng.float(), Stuff.all[rng.below(3)])
+    lines.push("well w{well} {casing.name} {x} {y} {top} {bottom} {radius}")
+    if casing != :air {
+      center = vec3(x, y, (top + bottom) / 2.0 * exaggeration)
+      half_height = (top - bottom) / 2.0 * exaggeration
+      solids.push(Solid {
+        center,
+        radius,
+        half_height,
+        hue: casing.hue,
+        is_opaque: casing == :steel,
+      })
+    }
+
+    // Each crossing is a speck that's too small to see.
+    for _ in 0..3 {
+      (z, crossed) = (F64(rng.between(-9, 9)), Stuff.all[rng.between(2, 5)])
+      lines.push("triangle {crossed.name} {x} {y} {z}  {x + 0.001} {y} {z}  {x} {y + 0.001} {z}")
+      if casing != :air and crossed != :air and bottom <= z <= top {
+        center = vec3(x, y, z * exaggeration)
+        solids.push(Solid {
+          center,
+          radius: 2.0 * radius,
+          half_height: radius / 2.0,
+          hue: crossed.hue,
+          is_opaque: true,
+        })
+      }
+    }
+  }
+
+  picture = drawn("{cube}\nexaggerate {exaggeration}\n{lines.join("\n")}", bearing, elevation)
+  var settled = 0
+  for at, pixel in picture.pixels {
+    expected = look(solids, viewer, viewer.rays[at]) else continue
+    [red, green, blue] = pixel.color
+    expect (4 * Int(red > 0) + 2 * Int(green > 0) + Int(blue > 0), Int(pixel.layers)) == expected
+    settled += 1
+  }
+
+  expect settled > 1000
+}
