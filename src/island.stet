@@ -5,17 +5,17 @@ import vectors { Vec2, vec2 }
 
 type MapPoint = Vec2<F64>
 
-table Material | look: Str {
-  land         | "#90c838 24%"
-  limestone    | "#d8c090 12%"
-  clay         | "#f07820 30%"
-  basalt       | "#48423e 100%"
-  seawater     | "#1058c8 20%"
-  water_table  | "#40e0ff 12%"
-  fresh_water  | "#00d0f0 34%"
-  well         | "#202020 100%"
-  fresh_intake | "#40ff40 100%"
-  salty_intake | "#ff2828 100%"
+table Material        | look: Str {
+  land                | "#90c838 24%"
+  limestone           | "#d8c090 12%"
+  clay                | "#f07820 30%"
+  basalt              | "#48423e 100%"
+  seawater            | "#1058c8 20%"
+  water_table         | "#40e0ff 12%"
+  base_of_fresh_water | "#00d0f0 34%"
+  well                | "#202020 100%"
+  fresh_intake        | "#40ff40 100%"
+  salty_intake        | "#ff2828 100%"
 }
 
 table Well | x: F64 | y: F64 | bottom: F64 {
@@ -129,7 +129,10 @@ fn Writer.tube(
 fn Writer.well(edit self, well: Well) {
   site = vec2(well.x, well.y)
   intake: Material = if well.bottom > lens_bottom(site) { :fresh_intake } else { :salty_intake }
-  @tube(:well, site, well_radius, ground(site) + wellhead_height, well.bottom)
+  top = corner(site, ground(site) + wellhead_height)
+  @text.add("well {well.name} {Material.well.name}  {top} {well.bottom} {well_radius}\n")
+
+  // An open tube has no area from above, so it's in no log.
   @tube(intake, site, intake_radius, well.bottom + intake_length, well.bottom)
 }
 
@@ -146,7 +149,7 @@ pub fn scene_text(detail: Detail) -> Text {
     (out, angle) => corner_on(water_table, on_island(out, angle)),
   )
   writer.surface(
-    :fresh_water,
+    :base_of_fresh_water,
     detail,
     (out, angle) => corner_on(lens_bottom, on_island(out, angle)),
   )
