@@ -5,6 +5,7 @@ import system
 import ./camera { Viewpoint }
 import ./crowding
 import ./island
+import ./labels { LeftOut }
 import ./png
 import ./pool { Capacity }
 import ./render { Canvas, Picture, Side }
@@ -26,6 +27,7 @@ data Draw {
   elevation: Elevation = 15,  // the viewer's degrees above the horizon
   tile: TileSide = 64,        // the side of a tile before any split, in pixels
   pool: Capacity = 24_576,    // how many translucent fragments a tile may hold
+  labels: Bool,               // letter the view with a key and the wells' names
 }
 
 data Sample {
@@ -71,6 +73,14 @@ fn render_scene(parsed: Scene, options: Draw) -> Picture fails Failure {
   }
 }
 
+fn finished_view(parsed: Scene, options: Draw) -> (Picture, List<LeftOut>) fails Failure {
+  var picture = render_scene(parsed, options)
+  if not options.labels { return (picture, []) }
+
+  left_out = labels.add(edit picture, parsed.materials)
+  (picture, left_out)
+}
+
 fn is_scene(source: Path?, output: Path) -> Bool {
   if source is some(path) { return io.is_same_file(path, output) }
 
@@ -110,7 +120,7 @@ fn draw(source: Path?, options: Draw) fails Failure {
   (view, map) = (options.view.path(), options.map.path())
   refuse_clash(source, view, map)
 
-  picture = render_scene(read_scene(source), options)
+  (picture, left_out) = finished_view(read_scene(source), options)
   view_png = png.encode(picture.width, picture.height, at => picture.pixels[at].color)
   map_png = png.encode(picture.width, picture.height, at => crowding.map_color(picture.pixels[at]))
 
@@ -122,6 +132,7 @@ fn draw(source: Path?, options: Draw) fails Failure {
     fail :cannot_write("the view was saved, but not the map: {e}")
   }
 
+  for label in left_out { Log.line(system.unquoted_line("{label}")) }
   summary = "Most crowded: {picture.most_crowded()}. Tiles split: {picture.splits}."
   Log.line(system.unquoted_line(summary))
 }

@@ -1,5 +1,6 @@
 // These tests run the real main on a simulated machine.
 import server/scenarios { CommandResult, read_file, read_file_bytes, run_command, write_file }
+import ./label_reader
 import ./model
 import ./png_reader
 import ./survey { Survey }
@@ -329,5 +330,39 @@ test "a column takes entries in the pool, like any other surface" with scenarios
     command = "draw - {outputs} --width 40 --height 40 --elevation 90 --pool 1"
     result = run_command(command, input: "{school} 5 5 0 -8 2\n")
     expect_refusal(result, 1, "pixel (19, 14) has 2 layers, so this view needs --pool 2 or more")
+  })
+}
+
+test "--labels letters the view, and leaves the map and the summary alone" with scenarios {
+  with_tool(() => {
+    command = "draw - {outputs} --width 400 --height 300"
+    plain = run_command(command, input: two_wells)
+    (plain_view, plain_map) = (pixels_of("view.png", 400), read_file_bytes("map.png"))
+    expect plain.exit_code == 0 and run_command("{command} --labels", input: two_wells) == plain
+    expect read_file_bytes("map.png") == plain_map
+
+    view = pixels_of("view.png", 400)
+    for row, name in ["casing", "clay", "land", "salt", "water table"] {
+      expect label_reader.find(view, 400, name) == [(18, 3 + 11 * row)]
+      expect label_reader.find(plain_view, 400, name).is_empty()
+    }
+  })
+}
+
+test "what --labels has no room for is named before the summary" with scenarios {
+  with_tool(() => {
+    command = "draw - {outputs} --width 9 --height 9"
+    text = "{school} 5 5 0 -8 2\nmaterial red_clay #f07820 9%\nmaterial air #000000 0%"
+    plain = run_command(command, input: text)
+    plain_view = read_file_bytes("view.png")
+    expect run_command("{command} --labels", input: text) == CommandResult {
+      stderr: """
+        No room in the key for material casing
+        No room in the key for material red_clay
+        {plain.stderr}
+        """,
+    }
+
+    expect read_file_bytes("view.png") == plain_view
   })
 }
