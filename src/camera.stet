@@ -8,6 +8,7 @@ import ./fragment { Paint }
 import ./raster { Point, Triangle }
 import ./rect { Rect }
 import ./scene { Face, Place, Scene }
+import ./wellheads { Wellhead }
 
 // In degrees: the compass bearing on which the viewer stands, and how far above the horizon.
 pub data Viewpoint { bearing: F64, elevation: F64 }
@@ -152,6 +153,24 @@ pub fn project(scene: Scene, from: Viewpoint, picture: Rect) -> List<Triangle> f
 
   for batch in take of_wells { triangles.append(batch) }
   triangles
+}
+
+// The tops of the drawn wells that no opaque triangle hides, in byte order of name.
+pub fn tops_in_sight(scene: Scene, from: Viewpoint, picture: Rect) -> List<Wellhead>
+    fails Unviewable {
+  camera = Camera(scene, from, picture)
+  heads = scene.wells.filter(well => columns.is_drawn(well, scene)).map(well => Wellhead {
+    name: well.name,
+    center: camera.project(vec3(well.x, well.y, well.top)),
+    rise: well.radius * camera.down.xy().length(),
+  })
+
+  var opaque = List<[Point; 3]>()
+  for face in scene.faces {
+    if face.paint.is_opaque() { opaque.push(camera.outline(face)) }
+  }
+
+  wellheads.in_sight(heads, opaque, picture)
 }
 
 proof fn batches_join_up(

@@ -23,7 +23,7 @@ pub fn is_in_reach(point: Point) -> Bool {
 // Corners are snapped to a grid of this many steps to the pixel, on which coverage is exact. It has
 // to be far finer than a step of depth, or moving an edge could change which surface is in front.
 const subpixels = 1 << 30
-const depth_steps_per_pixel = 1024.0
+pub const depth_steps_per_pixel = 1024.0
 
 type Subpixel = Int where -reach * subpixels <= it <= reach * subpixels
 type Corner { x: Subpixel, y: Subpixel }
