@@ -1,0 +1,57 @@
+// The room that's left on a page, for plates that all have one height.
+import ./rect { Position, Rect }
+
+// `right` is just outside it.
+data Gap { left: Position, right: Position }
+
+// For each row that a plate's top may be on, it has the gaps that are clear all the way down the
+// plate.
+pub type Room { pub readonly plate_height: Length, rows: List<List<Gap>> }
+
+pub type Length = Int where 1 <= it <= rect.max_side
+
+pub fn Room.new(width: Position, height: Position, plate_height: Length) -> Room {
+  whole: List<Gap> = [Gap { left: 0, right: width }]
+  Room { plate_height, rows: List.filled(max(height - plate_height + 1, 0), whole) }
+}
+
+pub fn Room.has(self, left: Int, top: Int, width: Size) -> Bool {
+  0 <= top < @rows.size and @rows[top].any(gap => gap.left <= left <= gap.right - width)
+}
+
+// Keeps later plates at least `clearance` away from an area.
+pub fn Room.block(edit self, area: Rect, clearance: Position) {
+  (left, right) = (area.left - clearance, area.right + clearance)
+  first = max(area.top - clearance - @plate_height + 1, 0)
+  for top in first..min(area.bottom + clearance, @rows.size) {
+    @rows[top] = without(@rows[top], left, right)
+  }
+}
+
+fn without(gaps: [Gap], left: Int, right: Int) -> List<Gap> {
+  var kept = List<Gap>()
+  for gap in gaps {
+    if gap.left < left { kept.push(Gap { ..gap, right: min(gap.right, left) }) }
+    if right < gap.right { kept.push(Gap { ..gap, left: max(gap.left, right) }) }
+  }
+
+  kept
+}
+
+// In each gap that's wide enough, the plates that start nearest to each of `lefts`.
+pub fn Room.plates(self, width: Size, lefts: [Int]) -> List<Rect> {
+  require width > 0
+
+  var found = List<Rect>()
+  for top, gaps in @rows {
+    for gap in gaps {
+      if gap.right - gap.left < width { continue }
+      for wanted in lefts {
+        left = wanted.clamp(gap.left, gap.right - width)
+        found.push(Rect { left, top, right: left + width, bottom: top + @plate_height })
+      }
+    }
+  }
+
+  found
+}
