@@ -1,0 +1,85 @@
+const sheet = Rect { left: 0, top: 0, right: 200, bottom: 100 }
+
+fn well_at(name: Str, x: Position, y: Position, rise: Int = 0) -> Request {
+  Request {
+    name: name.bytes,
+    head: Rect { left: x, top: y, right: x + 1, bottom: y + 1 },
+    rim: y - rise,
+  }
+}
+
+fn Layout.moved(self) -> List<Text> {
+  @tags.filter(tag => tag.is_moved).map(tag => tag.name.utf8_lossy())
+}
+
+test "a name is centered just above its well's rim" {
+  layout = lay_out([well_at("mill", 100, 50, rise: 10)], sheet, none)
+  expect layout.tags.map(tag => tag.plate) == [Rect { left: 87, top: 25, right: 114, bottom: 38 }]
+  expect layout.moved().is_empty()
+}
+
+test "a name moves off the picture's edges and the key" {
+  (x, y) = each((0, 70), (199, 70), (100, 0), (20, 30))
+  key = Rect { left: 0, top: 0, right: 40, bottom: 40 }
+  expect lay_out([well_at("mill", x, y)], sheet, key).moved() == ["mill"]
+}
+
+test "the higher well keeps a place, and then the first, and the other's line goes around it" {
+  (y, moved) = each((49, "farm"), (50, "mill"))
+  layout = lay_out([well_at("farm", 100, 50), well_at("mill", 100, y)], sheet, none)
+  expect layout.moved() == [moved]
+  expect not passes_under(layout.tags[1].plate, layout.tags[1].head, layout.tags[0].plate)
+}
+
+test "a name that moves doesn't take another's home" {
+  wells = [
+    well_at("a", 100, 50),
+    well_at("b", 100, 50),
+    well_at("c", 112, 51),
+    well_at("d", 88, 51),
+  ]
+  expect lay_out(wells, sheet, none).moved() == ["b"]
+}
+
+test "a name covers another well's top only if there's no other room" {
+  wells = [well_at("mill", 13, 15), well_at("much_too_long", 13, 5)]
+  expect lay_out(wells, sheet, none).moved().has("mill")
+
+  cramped = lay_out(wells, Rect { ..sheet, right: 27, bottom: 16 }, none)
+  expect cramped.tags.size == 1 and cramped.moved().is_empty()
+}
+
+type Across = Int where 0 <= it < 70
+type Down = Int where 0 <= it < 50
+type Few = Int where 1 <= it <= 12
+
+test "names are whole and clear, and one is left out only if it fits nowhere" (
+  wells: [(Across, Down, Few, Few)],
+  key_size: (Across, Down)?,
+) {
+  page = Rect { ..sheet, right: 70, bottom: 50 }
+  key = key_size.map(((x, y)) => Rect { ..page, right: x + 1, bottom: y + 1 })
+  requests = wells.map(((x, y, length, rise)) => well_at("w".repeat(length), x, y, rise - 1))
+  layout = lay_out(requests, page, key)
+  names = layout.tags.map(tag => copy tag.name) + layout.left_out.map(request => copy request.name)
+  expect names.sorted() == requests.map(request => copy request.name).sorted()
+
+  for at, tag in layout.tags {
+    expect tag.plate.width() == 6 * tag.name.size + 3 and tag.plate.height() == 13
+    expect tag.plate.right <= 70 and tag.plate.bottom <= 50 and not tag.plate.overlaps(tag.head)
+    expect not layout.tags[..at].any(other => other.plate.overlaps(tag.plate))
+    expect not (key is some(plate) and plate.overlaps(tag.plate))
+  }
+
+  for request in layout.left_out {
+    width = 6 * request.name.size + 3
+    for left in 0..=70 - width {
+      for top in 0..=50 - 13 {
+        plate = Rect { left, top, right: left + width, bottom: top + 13 }
+        expect distance(plate, request.head) < 5
+          or (key is some(taken) and distance(plate, taken) < 5)
+          or layout.tags.any(tag => distance(plate, tag.plate) < 1)
+      }
+    }
+  }
+}
