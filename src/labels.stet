@@ -5,13 +5,16 @@ import ./key { Key }
 import ./rect { Rect }
 import ./render { Picture }
 import ./scene { Material, Name }
+import ./tags { Request, Tag }
+import ./wellheads { Wellhead }
 
-pub type LeftOut = material(Name)
+pub type LeftOut = material(Name) | well(Name)
 
 pub LeftOut is Shown {
   fn text(self) -> Text {
     match self {
       :material(name) => "No room in the key for material {name.utf8_lossy()}"
+      :well(name) => "No room for the name of well {name.utf8_lossy()}"
     }
   }
 }
@@ -19,19 +22,36 @@ pub LeftOut is Shown {
 const ink: Rgb = 0x000000
 const paper: Rgb = 0xffffff
 
-// About this many of the font's dots span the picture's shorter side.
-const dots_per_side = 400
+// At most this many of the font's dots span the picture's shorter side.
+const dots_per_side = 600
 
 // Returns what there was no room for.
-pub fn add(edit picture: Picture, materials: [Material]) -> List<LeftOut> {
-  pen = Pen {
-    dot: max((min(picture.width, picture.height) + dots_per_side / 2) / dots_per_side, 1),
-  }
-
-  page = Rect { left: 0, top: 0, right: picture.width / pen.dot, bottom: picture.height / pen.dot }
+pub fn add(edit picture: Picture, materials: [Material], heads: [Wellhead]) -> List<LeftOut> {
+  dot = min(picture.width, picture.height).ceil_div(dots_per_side)
+  page = Rect { left: 0, top: 0, right: picture.width / dot, bottom: picture.height / dot }
   legend = key.lay_out(materials, page)
+  names = tags.lay_out(heads.map(head => request_for(head, dot)), page, legend.plate)
+
+  pen = Pen { dot }
+  pen.draw_lines(edit picture, names.tags.filter(tag => tag.is_moved), heads)
   pen.draw_key(edit picture, legend)
-  legend.left_out.map(name => LeftOut.material(name))
+  for tag in names.tags { pen.draw_tag(edit picture, tag) }
+
+  unnamed = names.left_out.map(request => copy request.name).sorted()
+  legend.left_out.map(name => LeftOut.material(name)) + unnamed.map(name => LeftOut.well(name))
+}
+
+fn request_for(head: Wellhead, dot: Int) -> Request {
+  (left, top) = (to_pixel(head.center.x) / dot, to_pixel(head.center.y) / dot)
+  Request {
+    name: head.name,
+    head: Rect { left, top, right: left + 1, bottom: top + 1 },
+    rim: to_pixel(head.center.y - head.rise).floor_div(dot),
+  }
+}
+
+fn to_pixel(place: F64) -> Int {
+  place.floor().to_int() else panic("a drawn well is in reach")
 }
 
 // It draws what was laid out in dots, each of which is `dot` pixels square.
@@ -39,6 +59,25 @@ type Pen { dot: Int }
 
 // How many pixels thick a line is.
 fn Pen.stroke(self) -> Int { @dot.ceil_div(3) }
+
+// Each line is black with white edges.
+fn Pen.draw_lines(self, edit picture: Picture, moved: [Tag], heads: [Wellhead]) {
+  centers = Map.of(heads, head => (copy head.name, head.center))
+  for (thickness, tint) in [(3 * @stroke(), paper), (@stroke(), ink)] {
+    for tag in moved {
+      center = centers.get(tag.name) else panic("each tag is for one of the heads")
+      (x, y) = tags.line_start(tag.plate, tag.head)
+      from = (x * @dot + @dot / 2, y * @dot + @dot / 2)
+      draw_line(edit picture, from, (to_pixel(center.x), to_pixel(center.y)), thickness, tint)
+    }
+  }
+}
+
+fn Pen.draw_tag(self, edit picture: Picture, tag: Tag) {
+  @draw_box(edit picture, tag.plate, paper)
+  (left, top) = (tag.plate.left + tags.padding, tag.plate.top + tags.padding)
+  @write(edit picture, font.spell(tag.name), left, top)
+}
 
 fn Pen.draw_key(self, edit picture: Picture, legend: Key) {
   if legend.plate is some(plate) { @draw_box(edit picture, plate, paper) }
@@ -59,6 +98,18 @@ fn Pen.write(self, edit picture: Picture, letters: [Letter], left: Int, top: Int
   for (across, down) in font.dots(letters) {
     (x, y) = ((left + across) * @dot, (top + down) * @dot)
     fill(edit picture, x, y, x + @dot, y + @dot, ink)
+  }
+}
+
+// Stamps squares that overlap. A line may run along the picture's edge, which cuts them off.
+fn draw_line(edit picture: Picture, from: (Int, Int), to: (Int, Int), thickness: Int, tint: Rgb) {
+  (run, drop) = (to.0 - from.0, to.1 - from.1)
+  steps = max(run.abs(), drop.abs()) / thickness.ceil_div(6) + 1
+  for step in 0..=steps {
+    left = from.0 + run * step / steps - thickness / 2
+    top = from.1 + drop * step / steps - thickness / 2
+    (right, bottom) = (min(left + thickness, picture.width), min(top + thickness, picture.height))
+    fill(edit picture, max(left, 0), max(top, 0), right, bottom, tint)
   }
 }
 

@@ -1,3 +1,4 @@
+import vectors { vec3 }
 import ./fragment
 import ./label_reader
 import ./render { Pixel, Side }
@@ -17,12 +18,72 @@ fn orange(name: Str) -> Material {
 }
 
 test "the key grows with the picture's shorter side, and changes nothing outside its plate" {
-  (width, height, dot) = each((68, 15, 1), (900, 599, 1), (600, 700, 2), (1600, 1200, 3))
+  (width, height, dot) = each((68, 15, 1), (900, 600, 1), (601, 700, 2), (1600, 1201, 3))
   var picture = blank(width, height)
-  expect add(edit picture, [orange("red_clay")]).is_empty()
+  expect add(edit picture, [orange("red_clay")], []).is_empty()
   expect places_of(picture, "red clay", dot) == [(18 * dot, 3 * dot)]
   expect picture.pixels[7 * dot * width + 8 * dot].color == [0xf0, 0x78, 0x20]
   expect every at, pixel in picture.pixels {
     (pixel != backdrop) == (at % width < 68 * dot and at / width < 15 * dot)
   }
+}
+
+fn head_at(name: Str, x: Int, y: Int) -> Wellhead {
+  Wellhead { name: name.bytes, center: vec3(F64(x) + 0.5, F64(y) + 0.5, 0.0), rise: 4.0 }
+}
+
+test "a name at home has no line, and changes nothing outside its plate" {
+  var picture = blank(700, 700)
+  expect add(edit picture, [], [head_at("mill", 300, 300)]).is_empty()
+  expect places_of(picture, "mill", dot: 2) == [(278, 270)]
+  expect every at, pixel in picture.pixels {
+    (pixel != backdrop) == (274 <= at % 700 < 328 and 266 <= at / 700 < 292)
+  }
+}
+
+// The black pixels that can be reached from one, without leaving black.
+fn ink_from(picture: Picture, start: (Int, Int)) -> Set<(Int, Int)> {
+  var reached = Set<(Int, Int)>(), waiting: List<(Int, Int)> = [start]
+  while waiting.pop() is some((x, y)) {
+    if not (0 <= x < picture.width and 0 <= y < picture.height) or reached.has((x, y)) { continue }
+    if picture.pixels[y * picture.width + x].color != label_reader.black { continue }
+    reached.add((x, y))
+    for step in 0..9 { waiting.push((x + step % 3 - 1, y + step / 3 - 1)) }
+  }
+
+  reached
+}
+
+test "an unbroken line leads from a top at the picture's very edge to its name" {
+  (side, dot) = each((60, 1), (601, 2))
+  (x, y) = each((0, 0), (side / 2, 0), (side - 1, side / 2), (0, side - 1), (side - 1, side - 1))
+  var picture = blank(side, side)
+  expect add(edit picture, [], [head_at("mill", x, y)]).is_empty()
+  [(left, top)] = places_of(picture, "mill", dot) else panic("it's written once")
+  expect ink_from(picture, (x, y)).has((left - 2 * dot, top - 2 * dot))
+}
+
+type SmallSide = Int where 1 <= it <= 120
+
+test "every label can be read whole or is reported, and nothing that the map shows changes" (
+  width: SmallSide,
+  height: SmallSide,
+  tops: [(u8, u8)],
+) {
+  var picture = blank(width, height), heads = List<Wellhead>()
+  for at, (x, y) in tops {
+    heads.push(head_at("w{at}.", Int(x) % width, Int(y) % height))
+  }
+
+  left_out = add(edit picture, [orange("clay"), orange("limestone")], heads)
+  for name in ["clay", "limestone"] {
+    expect places_of(picture, name).size + Int(left_out.has(:material(copy name.bytes))) == 1
+  }
+
+  for head in heads {
+    expect places_of(picture, head.name.utf8_lossy()).size + Int(left_out.has(:well(head.name)))
+      == 1
+  }
+
+  expect picture.splits == 7 and picture.pixels.all(pixel => pixel.layers == 3 and pixel.is_on_cut)
 }

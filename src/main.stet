@@ -8,6 +8,7 @@ import ./island
 import ./labels { LeftOut }
 import ./png
 import ./pool { Capacity }
+import ./rect { Rect }
 import ./render { Canvas, Picture, Side }
 import ./scene { Scene }
 import ./well_log
@@ -50,6 +51,10 @@ fn read_scene(source: Path?) -> Scene fails Failure {
   scene.parse(text) catch e { fail :bad_scene("{e}") }
 }
 
+fn Draw.viewpoint(self) -> Viewpoint {
+  Viewpoint { bearing: F64(@bearing), elevation: F64(@elevation) }
+}
+
 fn render_scene(parsed: Scene, options: Draw) -> Picture fails Failure {
   claim before render.draw(_, used) {
     used.width == options.width
@@ -66,7 +71,7 @@ fn render_scene(parsed: Scene, options: Draw) -> Picture fails Failure {
     pool: options.pool,
   }
 
-  from = Viewpoint { bearing: F64(options.bearing), elevation: F64(options.elevation) }
+  from = options.viewpoint()
   triangles = camera.project(parsed, from, canvas.bounds()) catch e { fail :bad_scene("{e}") }
   render.draw(triangles, canvas) catch worst {
     fail :bad_scene("{worst}, so this view needs --pool {worst.layers} or more")
@@ -77,7 +82,12 @@ fn finished_view(parsed: Scene, options: Draw) -> (Picture, List<LeftOut>) fails
   var picture = render_scene(parsed, options)
   if not options.labels { return (picture, []) }
 
-  left_out = labels.add(edit picture, parsed.materials)
+  bounds = Rect { left: 0, top: 0, right: picture.width, bottom: picture.height }
+  heads = camera.tops_in_sight(parsed, options.viewpoint(), bounds) catch e {
+    fail :bad_scene("{e}")
+  }
+
+  left_out = labels.add(edit picture, parsed.materials, heads)
   (picture, left_out)
 }
 

@@ -1,4 +1,5 @@
 // These tests run the real main on a simulated machine.
+import random
 import server/scenarios { CommandResult, read_file, read_file_bytes, run_command, write_file }
 import ./label_reader
 import ./model
@@ -346,6 +347,10 @@ test "--labels letters the view, and leaves the map and the summary alone" with 
       expect label_reader.find(view, 400, name) == [(18, 3 + 11 * row)]
       expect label_reader.find(plain_view, 400, name).is_empty()
     }
+
+    // The tops' centers are at (228.7, 131.4) and (100.4, 81.1).
+    expect label_reader.find(view, 400, "harbor") == [(211, 117)]
+    expect label_reader.find(view, 400, "village") == [(80, 66)]
   })
 }
 
@@ -359,10 +364,41 @@ test "what --labels has no room for is named before the summary" with scenarios 
       stderr: """
         No room in the key for material casing
         No room in the key for material red_clay
+        No room for the name of well school
         {plain.stderr}
         """,
     }
 
     expect read_file_bytes("view.png") == plain_view
+  })
+}
+
+test "reordering lines changes no pixel or message, even where wells and collars tie" (seed: u32)
+    with scenarios {
+  var lines = two_wells.lines().map(line => "{line}")
+  lines.push("triangle salt 0 0 10  100 0 10  0 100 10")
+  for at in 0..12 {
+    lines.push("well twin_{at} {["clay", "salt"][at % 2]} 20 30 12 -24 4")
+  }
+
+  with_tool(() => {
+    command = "draw - {outputs} --width 140 --height 100 --labels"
+    first = run_command(command, input: lines.join("\n"))
+    (view, map) = (read_file_bytes("view.png"), read_file_bytes("map.png"))
+    expect first.exit_code == 0 and 0 < first.stderr.count("No room") < 12
+
+    var rng = random.new(seed), shuffled = copy lines
+    rng.shuffle(edit shuffled)
+    expect run_command(command, input: shuffled.join("\n")) == first
+    expect read_file_bytes("view.png") == view and read_file_bytes("map.png") == map
+  })
+}
+
+test "--labels works at the default size" with scenarios {
+  with_tool(() => {
+    write_file("island.scene", two_wells)
+    result = run_command("draw island.scene {outputs} --labels")
+    expect result.exit_code == 0 and result.stdout == ""
+    expect result.stderr.starts_with("Most crowded") and result.stderr.count("\n") == 1
   })
 }

@@ -82,8 +82,8 @@ fn distance(a: Rect, b: Rect) -> Int {
   max(max(a.left - b.right, b.left - a.right), max(a.top - b.bottom, b.top - a.bottom))
 }
 
-// A name would rather move this much further than hang over its column, or have a line pass under
-// a plate.
+// A name would rather move this much further than hang over its column, and twice as much than
+// have a line pass under a plate.
 const detour = 60
 
 // Tangles are only counted with a few names, so that a crowd is still quick to place.
@@ -106,7 +106,7 @@ fn Request.cost(self, plate: Rect, neighbors: [Tag]) -> Int {
     passes_under(plate, @head, other.plate) or passes_under(other.plate, other.head, plate)
   })
 
-  moved + detour * (tangles + Int(plate.top > @head.top))
+  moved + detour * (2 * tangles + Int(plate.top > @head.top))
 }
 
 // A line starts at the plate's nearest dot to its head.
