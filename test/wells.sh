@@ -1,0 +1,49 @@
+#!/bin/sh
+# Checks the rules for wells and labels, with thousands of wells on a million triangles.
+set -eu
+
+# draw NAME SCENE OPTION... writes NAME.png, NAME-map.png and NAME.log.
+draw() {
+  name=$1
+  shift
+  "$PROGRAM" draw "$@" --view "$name.png" --map "$name-map.png" 2> "$name.log"
+}
+
+# Without its wells, the sample gives the files that the program wrote before it knew of wells.
+"$PROGRAM" sample | grep -v '^well' | draw dry -
+test "$(cat dry.png dry-map.png | cksum)" = '1100301089 777692'
+
+# Each new well is at a corner of the land's mesh, which the clay's mesh shares.
+"$PROGRAM" sample --detail 150 > island.scene
+awk '$1 == "triangle" && $2 == "land" && NR % 89 == 0 {
+  print "well bore_" NR, "well", $3, $4, 50, -20, 2
+}' island.scene > bores
+cat bores >> island.scene
+wells=$(grep -c '^well' island.scene)
+test "$wells" -gt 2000
+
+"$PROGRAM" log island.scene > logs
+for material in land water_table base_of_fresh_water clay basalt; do
+  awk -v wanted="$material" '$1 == "well" { name = $2 } $3 == wanted { print name }' logs > crossed
+  test "$(wc -l < crossed)" -eq "$wells"
+  test -z "$(uniq -d crossed)"
+done
+
+# Reordering the lines changes no log, pixel or message.
+LC_ALL=C sort -k 4 island.scene > reordered.scene
+"$PROGRAM" log reordered.scene | cmp - logs
+draw first island.scene --labels
+draw reordered reordered.scene --labels
+cmp first.png reordered.png
+cmp first-map.png reordered-map.png
+cmp first.log reordered.log
+grep -q '^No room for the name of well bore_' first.log
+
+# Labels change neither the map nor the summary.
+draw plain island.scene
+cmp first-map.png plain-map.png
+tail -n 1 first.log | cmp - plain.log
+
+# The sample's labels all fit in the largest picture.
+"$PROGRAM" sample --detail 2 | draw largest - --width 16384 --height 16384 --labels
+test "$(wc -l < largest.log)" -eq 1
