@@ -16,32 +16,111 @@ fn center_line(well: Well) -> Plumb {
 
 fn rounded(height: F64) -> Hundredths { to_hundredths(to_thousandths(height)) }
 
+// Whether a face is crossed at or below the well's top, with this depth and material.
+spec fn gives(face: Face, well: Well, row: Row) -> Bool {
+  (a, b, c) = (Spot.of(face.corners[0]), Spot.of(face.corners[1]), Spot.of(face.corners[2]))
+  center_line(well).crossing(a, b, c) is some(height)
+    and row.depth >= 0
+    and row.depth == rounded(well.top) - height
+    and row.material == face.material
+}
+
+spec fn WellLog.has_just_crossings_of(self, faces: [Face]) -> Bool {
+  every row: Row {
+    @rows.has(row) == any face in faces { gives(face, @well, row) }
+  }
+}
+
+// This rules out a repeated row too.
+spec fn WellLog.runs_down(self) -> Bool {
+  every at in 1..@rows.size { @rows[at - 1] < @rows[at] }
+}
+
 // Every well's log, in byte order of name.
 pub fn of_scene(scene: Scene) -> List<WellLog> {
+  claim result.size == scene.wells.size
+  claim every well in scene.wells {
+    any log in result { identical(log.well, well) }
+  }
+
+  claim every log in result { log.has_just_crossings_of(scene.faces) and log.runs_down() }
+
   // Without wells, a scene's numbers may be too large to count exactly.
   if scene.wells.is_empty() { return [] }
 
   from_west = scene.wells.sorted_by(well => center_line(well).x)
-  lines = from_west.map(center_line)
-  var logs = from_west.map(well => WellLog { well, rows: [] })
-  for face in scene.faces { add_face(edit logs, lines, face) }
-  for edit log in logs {
-    log.rows.sort()
-    log.rows.dedup()
+  var logs = gather(from_west, scene.faces).map(log => log.tidied())
+  prove every at, well in from_west { identical(logs[at].well, well) }
+  prove every log in logs { log.has_just_crossings_of(scene.faces) and log.runs_down() }
+  logs.sort_by(log => log.well.name[..])
+  logs
+}
+
+fn WellLog.tidied(self) -> WellLog {
+  claim identical(result.well, @well) and result.runs_down()
+  claim every row: Row { result.rows.has(row) == @rows.has(row) }
+
+  var rows = @rows.sorted()
+  rows.dedup()
+  WellLog { well: @well, rows }
+}
+
+// Its rows are in no order, and may repeat.
+fn gather(from_west: [Well], faces: [Face]) -> List<WellLog> {
+  proved require every j in 0..from_west.size, i in 0..j {
+    center_line(from_west[i]).x <= center_line(from_west[j]).x
   }
 
-  logs.sort_by(log => log.well.name[..])
+  claim result.size == from_west.size
+  claim every at, log in result {
+    identical(log.well, from_west[at]) and log.has_just_crossings_of(faces)
+  }
+
+  lines = from_west.map(center_line)
+  var logs = from_west.map(well => WellLog { well, rows: [] })
+  for done, face in faces {
+    invariant logs.size == from_west.size
+    invariant every at, log in logs { identical(log.well, from_west[at]) }
+    invariant every log in logs { log.has_just_crossings_of(faces[..done]) }
+
+    add_face(edit logs, lines, face)
+  }
+
   logs
 }
 
 // `lines` has the wells' center lines, from west to east, so only those near the face are tried.
 fn add_face(edit logs: [WellLog], lines: [Plumb], face: Face) {
+  proved require logs.size == lines.size,
+    every at, log in logs { lines[at] == center_line(log.well) }
+  proved require every j in 0..lines.size, i in 0..j { lines[i].x <= lines[j].x }
+  claim every at, log in logs { identical(log.well, (old logs)[at].well) }
+  claim every at, log in logs {
+    every row: Row {
+      log.rows.has(row) == ((old logs)[at].rows.has(row) or gives(face, log.well, row))
+    }
+  }
+
   (a, b, c) = (Spot.of(face.corners[0]), Spot.of(face.corners[1]), Spot.of(face.corners[2]))
   (west, east) = (min(a.x, min(b.x, c.x)), max(a.x, max(b.x, c.x)))
   (south, north) = (min(a.y, min(b.y, c.y)), max(a.y, max(b.y, c.y)))
-  for at in lines.partition_point(line => line.x < west)..lines.partition_point(
-    line => line.x <= east
-  ) {
+  start = lines.partition_point(line => line.x < west)
+  end = lines.partition_point(line => line.x <= east)
+  prove every at, line in lines {
+    if line.crossing(a, b, c) is not none { start <= at < end and south <= line.y <= north }
+  } by {
+    plumb.crossing_is_between_the_corners(line, a, b, c)
+  }
+
+  for at in start..end {
+    invariant every i, log in logs { identical(log.well, (old logs)[i].well) }
+    invariant every i, log in logs {
+      every row: Row {
+        log.rows.has(row)
+          == ((old logs)[i].rows.has(row) or (i < at and gives(face, log.well, row)))
+      }
+    }
+
     if south <= lines[at].y <= north and lines[at].crossing(a, b, c) is some(height) {
       depth = rounded(logs[at].well.top) - height
       if depth >= 0 { logs[at].rows.push(Row { depth, material: face.material }) }
