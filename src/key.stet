@@ -14,9 +14,29 @@ const swatch_height = 8
 const text_left = margin + swatch_width + 4
 const row_pitch = font.height + 2
 
+// Its plate is on the page, and its names are on its plate.
+spec fn Key.is_whole_on(self, page: Rect) -> Bool {
+  plate = @plate else return @entries.is_empty()
+  plate.right <= page.right
+    and plate.bottom <= page.bottom
+    and every entry in @entries { plate.contains(entry.text) }
+}
+
 pub fn lay_out(materials: [Material], page: Rect) -> Key {
+  claim result.is_whole_on(page)
+  claim result.entries.size + result.left_out.size
+    == materials.count(material => material.is_shown())
+
   var key = Key {}, widest = 0
-  for material in materials {
+  for done, material in materials {
+    invariant key.is_whole_on(page) and widest <= max(page.right - margin, 0)
+    invariant every entry in key.entries {
+      entry.text.right <= widest and entry.text.bottom <= margin + key.entries.size * row_pitch
+    }
+
+    invariant key.entries.size + key.left_out.size
+      == materials[..done].count(seen => seen.is_shown())
+
     if not material.is_shown() { continue }
 
     letters = font.spell(material.name)

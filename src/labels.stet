@@ -25,8 +25,18 @@ const paper: Rgb = 0xffffff
 // At most this many of the font's dots span the picture's shorter side.
 const dots_per_side = 600
 
+// The map and the summary are made from these parts alone.
+spec fn differ_only_in_color(a: Picture, b: Picture) -> Bool {
+  (a.width, a.height, a.splits, a.pixels.size) == (b.width, b.height, b.splits, b.pixels.size)
+    and every at, pixel in a.pixels {
+      pixel.layers == b.pixels[at].layers and pixel.is_on_cut == b.pixels[at].is_on_cut
+    }
+}
+
 // Returns what there was no room for.
 pub fn add(edit picture: Picture, materials: [Material], heads: [Wellhead]) -> List<LeftOut> {
+  claim differ_only_in_color(picture, old picture)
+
   dot = min(picture.width, picture.height).ceil_div(dots_per_side)
   page = Rect { left: 0, top: 0, right: picture.width / dot, bottom: picture.height / dot }
   legend = key.lay_out(materials, page)

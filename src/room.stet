@@ -11,6 +11,11 @@ pub type Room { pub readonly plate_height: Length, rows: List<List<Gap>> }
 pub type Length = Int where 1 <= it <= rect.max_side
 
 pub fn Room.new(width: Position, height: Position, plate_height: Length) -> Room {
+  claim result.plate_height == plate_height
+  claim every plate: Rect {
+    if result.fits(plate) { plate.right <= width and plate.bottom <= height }
+  }
+
   whole: List<Gap> = [Gap { left: 0, right: width }]
   Room { plate_height, rows: List.filled(max(height - plate_height + 1, 0), whole) }
 }
@@ -19,16 +24,43 @@ pub fn Room.has(self, left: Int, top: Int, width: Size) -> Bool {
   0 <= top < @rows.size and @rows[top].any(gap => gap.left <= left <= gap.right - width)
 }
 
+pub spec fn Room.fits(self, plate: Rect) -> Bool {
+  plate.height() == @plate_height and @has(plate.left, plate.top, plate.width())
+}
+
 // Keeps later plates at least `clearance` away from an area.
 pub fn Room.block(edit self, area: Rect, clearance: Position) {
+  claim @plate_height == old @plate_height
+  claim every plate: Rect {
+    if @fits(plate) { (old self).fits(plate) and not plate.overlaps(area) }
+  }
+
   (left, right) = (area.left - clearance, area.right + clearance)
   first = max(area.top - clearance - @plate_height + 1, 0)
   for top in first..min(area.bottom + clearance, @rows.size) {
+    invariant @rows.size == old @rows.size
+    invariant every y, gaps in @rows {
+      if first <= y < top {
+        is_cut_from(gaps, (old @rows)[y], left, right)
+      } else {
+        gaps == (old @rows)[y]
+      }
+    }
+
     @rows[top] = without(@rows[top], left, right)
   }
 }
 
+spec fn is_cut_from(parts: [Gap], gaps: [Gap], left: Int, right: Int) -> Bool {
+  every part in parts {
+    (part.right <= left or right <= part.left)
+      and any gap in gaps { gap.left <= part.left and part.right <= gap.right }
+  }
+}
+
 fn without(gaps: [Gap], left: Int, right: Int) -> List<Gap> {
+  claim is_cut_from(result, gaps, left, right)
+
   var kept = List<Gap>()
   for gap in gaps {
     if gap.left < left { kept.push(Gap { ..gap, right: min(gap.right, left) }) }
@@ -41,6 +73,7 @@ fn without(gaps: [Gap], left: Int, right: Int) -> List<Gap> {
 // In each gap that's wide enough, the plates that start nearest to each of `lefts`.
 pub fn Room.plates(self, width: Size, lefts: [Int]) -> List<Rect> {
   require width > 0
+  claim every plate in result { @fits(plate) and plate.width() == width }
 
   var found = List<Rect>()
   for top, gaps in @rows {

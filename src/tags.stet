@@ -21,35 +21,110 @@ const plate_clearance = 1
 const head_clearance = 2
 const shortest_line = 5
 
-fn Request.width(self) -> Size { font.width(font.spell(@name)) + 2 * padding }
+fn plate_width(name: [u8]) -> Size { font.width(font.spell(name)) + 2 * padding }
 
 // The top left of a plate that's just above the well.
 fn Request.home(self, width: Size) -> (Int, Int) {
   (@head.left - width / 2, @rim - head_clearance - plate_height)
 }
 
-pub fn lay_out(requests: [Request], page: Rect, key: Rect?) -> Layout {
-  var layout = Layout { tags: [], left_out: requests.sorted_by(request => request.head.top) }
-  for spares_heads in [true, false] {
-    var free = Room(page.right, page.bottom, plate_height)
-    if key is some(plate) { free.block(plate, shortest_line) }
-    for tag in layout.tags { free.block(tag.plate, plate_clearance) }
-    if spares_heads {
-      for request in requests { free.block(request.head, head_clearance) }
-    }
+spec fn is_usable(plate: Rect, page: Rect, key: Rect?) -> Bool {
+  plate.right <= page.right
+    and plate.bottom <= page.bottom
+    and not (key is some(taken) and plate.overlaps(taken))
+}
 
-    // No name is moved until the others have had the chance to stay at home.
-    layout.place(edit free, is_moved: false)
-    layout.place(edit free, is_moved: true)
+// Each plate is wholly on the page, and clear of the key and the others.
+spec fn are_apart(placed: [Tag], page: Rect, key: Rect?) -> Bool {
+  every at, tag in placed {
+    is_usable(tag.plate, page, key)
+      and every before in 0..at { not tag.plate.overlaps(placed[before].plate) }
+  }
+}
+
+spec fn keeps_clear(free: Room, placed: [Tag], page: Rect, key: Rect?) -> Bool {
+  free.plate_height == plate_height and every plate: Rect {
+    if free.fits(plate) {
+      is_usable(plate, page, key) and every tag in placed { not plate.overlaps(tag.plate) }
+    }
+  }
+}
+
+spec fn Layout.count(self, name: Name) -> Int {
+  @tags.count(tag => tag.name == name) + @left_out.count(request => request.name == name)
+}
+
+pub fn lay_out(requests: [Request], page: Rect, key: Rect?) -> Layout {
+  claim are_apart(result.tags, page, key)
+
+  // Each name is either placed or left out, once.
+  claim every name: Name {
+    result.count(name) == requests.count(request => request.name == name)
   }
 
+  var layout = Layout { tags: [], left_out: requests.sorted_by(request => request.head.top) }
+  layout.fill(page, key, spared: requests)
+  layout.fill(page, key, spared: [])
   layout
+}
+
+// Places as many more names as fit without covering the heads that are spared.
+fn Layout.fill(edit self, page: Rect, key: Rect?, spared: [Request]) {
+  proved require are_apart(@tags, page, key)
+  claim are_apart(@tags, page, key)
+  claim every name: Name { @count(name) == (old self).count(name) }
+
+  var free = room_around(@tags, page, key, spared)
+
+  // No name is moved until the others have had the chance to stay at home.
+  @place(edit free, is_moved: false)
+  @place(edit free, is_moved: true)
+}
+
+fn room_around(placed: [Tag], page: Rect, key: Rect?, spared: [Request]) -> Room {
+  claim keeps_clear(result, placed, page, key)
+
+  var free = Room(page.right, page.bottom, plate_height)
+  if key is some(plate) { free.block(plate, shortest_line) }
+  for done, tag in placed {
+    invariant keeps_clear(free, placed[..done], page, key)
+
+    free.block(tag.plate, plate_clearance)
+  }
+
+  for request in spared {
+    invariant keeps_clear(free, placed, page, key)
+
+    free.block(request.head, head_clearance)
+  }
+
+  free
 }
 
 // Gives each name that's still left out another try.
 fn Layout.place(edit self, edit free: Room, is_moved: Bool) {
+  claim every page: Rect, key: Rect? {
+    if are_apart(old @tags, page, key) and keeps_clear(old free, old @tags, page, key) {
+      are_apart(@tags, page, key) and keeps_clear(free, @tags, page, key)
+    }
+  }
+
+  claim every name: Name { @count(name) == (old self).count(name) }
+
   waiting = replace(edit @left_out, [])
-  for request in waiting {
+  for done, request in waiting {
+    invariant every page: Rect, key: Rect? {
+      if are_apart(old @tags, page, key) and keeps_clear(old free, old @tags, page, key) {
+        are_apart(@tags, page, key) and keeps_clear(free, @tags, page, key)
+      }
+    }
+
+    invariant every name: Name {
+      @count(name)
+        == (old @tags).count(tag => tag.name == name)
+          + waiting[..done].count(tried => tried.name == name)
+    }
+
     found = if is_moved { request.elsewhere(free, @tags) } else { request.at_home(free) }
     if found is some(plate) {
       free.block(plate, plate_clearance)
@@ -61,14 +136,18 @@ fn Layout.place(edit self, edit free: Room, is_moved: Bool) {
 }
 
 fn Request.at_home(self, free: Room) -> Rect? {
-  width = @width()
+  claim if result is some(plate) { free.fits(plate) }
+
+  width = plate_width(@name)
   (left, top) = @home(width)
   if not free.has(left, top, width) { return none }
-  Rect { left, top, right: left + width, bottom: top + plate_height }
+  Rect { left, top, right: left + width, bottom: top + free.plate_height }
 }
 
 fn Request.elsewhere(self, free: Room, placed: [Tag]) -> Rect? {
-  width = @width()
+  claim if result is some(plate) { free.fits(plate) }
+
+  width = plate_width(@name)
   lefts = [@home(width).0, @head.right + shortest_line, @head.left - shortest_line - width]
   plates = free.plates(width, lefts).filter(plate => distance(plate, @head) >= shortest_line)
   if plates.is_empty() { return none }
