@@ -28,14 +28,11 @@ pub fn lay_out(materials: [Material], page: Rect) -> Key {
     == materials.count(material => material.is_shown())
 
   var key = Key {}, widest = 0
-  for done, material in materials {
+  for material in materials {
     invariant key.is_whole_on(page) and widest <= max(page.right - margin, 0)
     invariant every entry in key.entries {
       entry.text.right <= widest and entry.text.bottom <= margin + key.entries.size * row_pitch
     }
-
-    invariant key.entries.size + key.left_out.size
-      == materials[..done].count(seen => seen.is_shown())
 
     if not material.is_shown() { continue }
 

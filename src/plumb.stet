@@ -50,8 +50,10 @@ pub fn Plumb.crossing(self, a: Spot, b: Spot, c: Spot) -> Hundredths? {
   spec (whole, total) = (for_a + for_b + for_c, for_a * a.z + for_b * b.z + for_c * c.z)
   prove low * area <= weighted < high * area
   prove whole == side(a, b, c.x, c.y)
+
+  // The weighted mean of the corners lies on the plane.
   prove @along_normal(low, a, b, c) == low * whole - total
-  prove @along_normal(high, a, b, c) == high * whole - total
+    and @along_normal(high, a, b, c) == high * whole - total
   prove if whole > 0 {
     area == whole and weighted == total
   } else {

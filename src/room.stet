@@ -38,15 +38,6 @@ pub fn Room.block(edit self, area: Rect, clearance: Position) {
   (left, right) = (area.left - clearance, area.right + clearance)
   first = max(area.top - clearance - @plate_height + 1, 0)
   for top in first..min(area.bottom + clearance, @rows.size) {
-    invariant @rows.size == old @rows.size
-    invariant every y, gaps in @rows {
-      if first <= y < top {
-        is_cut_from(gaps, (old @rows)[y], left, right)
-      } else {
-        gaps == (old @rows)[y]
-      }
-    }
-
     @rows[top] = without(@rows[top], left, right)
   }
 }

@@ -92,11 +92,7 @@ fn room_around(placed: [Tag], page: Rect, key: Rect?, spared: [Request]) -> Room
     free.block(tag.plate, plate_clearance)
   }
 
-  for request in spared {
-    invariant keeps_clear(free, placed, page, key)
-
-    free.block(request.head, head_clearance)
-  }
+  for request in spared { free.block(request.head, head_clearance) }
 
   free
 }

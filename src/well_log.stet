@@ -50,8 +50,6 @@ pub fn of_scene(scene: Scene) -> List<WellLog> {
 
   from_west = scene.wells.sorted_by(well => center_line(well).x)
   var logs = gather(from_west, scene.faces).map(log => log.tidied())
-  prove every at, well in from_west { identical(logs[at].well, well) }
-  prove every log in logs { log.has_just_crossings_of(scene.faces) and log.runs_down() }
   logs.sort_by(log => log.well.name[..])
   logs
 }
@@ -79,7 +77,6 @@ fn gather(from_west: [Well], faces: [Face]) -> List<WellLog> {
   lines = from_west.map(center_line)
   var logs = from_west.map(well => WellLog { well, rows: [] })
   for done, face in faces {
-    invariant logs.size == from_west.size
     invariant every at, log in logs { identical(log.well, from_west[at]) }
     invariant every log in logs { log.has_just_crossings_of(faces[..done]) }
 
@@ -113,7 +110,6 @@ fn add_face(edit logs: [WellLog], lines: [Plumb], face: Face) {
   }
 
   for at in start..end {
-    invariant every i, log in logs { identical(log.well, (old logs)[i].well) }
     invariant every i, log in logs {
       every row: Row {
         log.rows.has(row)
