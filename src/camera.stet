@@ -33,7 +33,14 @@ const toward_lamp: Point = vec3(-0.36, -0.48, -0.8)
 const faces_per_batch = 4096
 
 // Its three axes give pixels for each unit of the scene.
-type Camera { target: Place, center: Point, right: Vec3<F64>, down: Vec3<F64>, away: Vec3<F64> }
+type Camera {
+  target: Place,
+  center: Point,
+  right: Vec3<F64>,
+  down: Vec3<F64>,
+  away: Vec3<F64>,
+  scale: F64,  // This is how many pixels wide a unit looks.
+}
 
 fn Camera.new(scene: Scene, from: Viewpoint, picture: Rect) -> Camera fails Unviewable {
   (bearing, elevation) = (from.bearing.to_radians(), from.elevation.to_radians())
@@ -54,14 +61,12 @@ fn Camera.new(scene: Scene, from: Viewpoint, picture: Rect) -> Camera fails Unvi
     right: right.scale(scale),
     down: down.scale(scale),
     away: away.scale(scale),
+    scale,
   }
 }
 
 // How long a box of this size is along an axis.
 fn extent(size: Vec3<F64>, axis: Vec3<F64>) -> F64 { size.dot(axis.map(part => part.abs())) }
-
-// How many pixels wide a unit of the scene looks.
-fn Camera.scale(self) -> F64 { @right.length() }
 
 fn Camera.project(self, place: Place) -> Point {
   offset = place - @target
@@ -148,7 +153,7 @@ pub fn project(scene: Scene, from: Viewpoint, picture: Rect) -> List<Triangle> f
   camera = Camera(scene, from, picture)
   var triangles = camera.triangles(scene.faces, picture)
   of_wells = parallel.map(columns.of_scene(scene), cylinder => {
-    camera.one_batch(cylinder.faces(camera.scale()), picture)
+    camera.one_batch(cylinder.faces(camera.scale), picture)
   })
 
   for batch in take of_wells { triangles.append(batch) }
@@ -162,7 +167,7 @@ pub fn tops_in_sight(scene: Scene, from: Viewpoint, picture: Rect) -> List<Wellh
   heads = scene.wells.filter(well => columns.is_drawn(well, scene)).map(well => Wellhead {
     name: well.name,
     center: camera.project(vec3(well.x, well.y, well.top)),
-    rise: well.radius * camera.down.xy().length(),
+    rise: well.radius * camera.scale * from.elevation.to_radians().sin().abs(),
   })
 
   var opaque = List<[Point; 3]>()

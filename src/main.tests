@@ -402,3 +402,16 @@ test "--labels works at the default size" with scenarios {
     expect result.stderr.starts_with("Most crowded") and result.stderr.count("\n") == 1
   })
 }
+
+test "a well is drawn and named alike in a unit so small that its square is 0" with scenarios {
+  with_tool(() => {
+    command = "draw - {outputs} --width 80 --height 80 --labels"
+    views = ["", "e-200"].map(unit => {
+      text = "frame 0 0 0 9{unit} 9{unit} 9{unit}\nwell w m 4{unit} 4{unit} 3{unit} 0 1{unit}"
+      expect run_command(command, input: "{text}\nmaterial m #000000 100%").exit_code == 0
+      pixels_of("view.png", 80)
+    })
+
+    expect views[0] == views[1] and label_reader.find(views[1], 80, "w").size == 1
+  })
+}
