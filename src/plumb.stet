@@ -54,12 +54,8 @@ pub fn Plumb.crossing(self, a: Spot, b: Spot, c: Spot) -> Hundredths? {
   // The weighted mean of the corners lies on the plane.
   prove @along_normal(low, a, b, c) == low * whole - total
     and @along_normal(high, a, b, c) == high * whole - total
-  prove if whole > 0 {
-    area == whole and weighted == total
-  } else {
-    area == -whole and weighted == -total
-  }
-
+  proof signs_cancel(for_a, for_b, for_c, a.z, b.z, c.z, low)
+  proof signs_cancel(for_a, for_b, for_c, a.z, b.z, c.z, high)
   rounded
 }
 
@@ -110,4 +106,19 @@ proof fn balance_is_between(p: Int, q: Int, r: Int, a: Int, b: Int, c: Int) {
   require p * a + q * b + r * c == 0
 
   claim min(a, min(b, c)) <= 0 <= max(a, max(b, c))
+}
+
+// Weights that all have one sign give the same mean without it.
+proof fn signs_cancel(p: Int, q: Int, r: Int, a: Int, b: Int, c: Int, z: Int) {
+  require min(p, min(q, r)) >= 0 or max(p, max(q, r)) <= 0
+
+  spec signed = z * (p + q + r) - (p * a + q * b + r * c)
+  spec unsigned = z * (p.abs() + q.abs() + r.abs()) - (p.abs() * a + q.abs() * b + r.abs() * c)
+  claim unsigned == if p + q + r > 0 { signed } else { -signed }
+
+  if p + q + r > 0 {
+    prove p.abs() == p and q.abs() == q and r.abs() == r
+  } else {
+    prove p.abs() == -p and q.abs() == -q and r.abs() == -r
+  }
 }
