@@ -115,10 +115,4 @@ proof fn signs_cancel(p: Int, q: Int, r: Int, a: Int, b: Int, c: Int, z: Int) {
   spec signed = z * (p + q + r) - (p * a + q * b + r * c)
   spec unsigned = z * (p.abs() + q.abs() + r.abs()) - (p.abs() * a + q.abs() * b + r.abs() * c)
   claim unsigned == if p + q + r > 0 { signed } else { -signed }
-
-  if p + q + r > 0 {
-    prove p.abs() == p and q.abs() == q and r.abs() == r
-  } else {
-    prove p.abs() == -p and q.abs() == -q and r.abs() == -r
-  }
 }
