@@ -1,7 +1,7 @@
 # Notes
 
 ## Open questions
-- **Should two materials at one height both show on a well?** Their collars fill the same space, so they tie like any other surfaces, and only one is seen. The log has both.
+None.
 
 ## Rules that must always hold
 1. Reordering a scene's lines changes no log and no pixel, in the view, its labels or the map.
@@ -14,6 +14,8 @@
 8. A scene without wells, drawn without labels, gives the same pictures as it did before there were wells.
 9. Names stay whole, and clear of each other and the key. Whatever is left out for lack of room is named on standard error.
 10. Labels change only the pixels that they're drawn on, and never the map or the summary line.
+11. Without `--well-width`, or where every well is already that wide, the pictures and messages are as they were before there was that option.
+12. Showing a well wider never moves it or its collars, and changes no log.
 
 ## Other rules
 - Scenes are plain text, with a line for each triangle or well.
@@ -25,13 +27,15 @@
 - Depth is rounded to 1/1024 of a pixel's width. At one depth, the less opaque surface is in front, and then the one whose color is the lower number. So water that lies right on bedrock shows.
 - That step is the depth tolerance: a surface that's less far behind an opaque one may tie with it and show. In the sample, seen from above, it's about 0.3 mm of height.
 - The limit on slivers: snapping can turn over a triangle that's thinner than about a billionth of a pixel. There's still no crack, but a pixel whose center falls in it gets three layers of that surface in place of one. A face that's seen exactly edge on can get pixels whose centers are in line with it.
-- A scene is refused if a corner is more than 2,000,000 pixels from the picture's top left corner, across, down or in depth. That goes for a drawn well's column and collars too, but not for `log`.
+- A scene is refused if a corner is more than 2,000,000 pixels from the picture's top left corner, across, down or in depth. That goes for a drawn well's column and collars too, as they're shown, but not for `log`.
 - Each output is replaced whole, or written in order if it's a pipe, the view first. If the map then can't be saved, the new view stays, and the command fails.
 - An output that would overwrite the scene or the other output is refused, even if the scene is redirected to standard input.
 - A line on standard error gives the most crowded pixel, counted from (0, 0) at the top left, and the number of splits.
 - A log rounds numbers with more than three decimals to the nearest thousandth. The refusals and the column go by the numbers as they're written.
 - A collar is centered at its row's rounded height. It's a surface of its own, so it shows wherever it sticks out of opaque rock, even if the triangle that it marks is buried.
 - A column or a collar has flat sides, enough of them to be within 1/16 of a pixel of round.
+- A well is already wide enough for `--well-width` if its true circle is, to within a millionth of a pixel. It keeps its flat sides, so it may look up to 1/8 of a pixel narrower. A widened well is the full width from every bearing.
+- A widened column or collar hides, and is hidden, at the size that it's shown. So it shows wherever it sticks out of opaque rock, even if the real well is buried.
 - The sample's intakes are open tubes of triangles, so they're in no log, and can't be seen from straight above.
 - A well's top that lies on an opaque triangle, to within 1/1024 of a pixel, isn't behind it. Columns and collars never hide a name.
 - The key is one column. A material whose row would pass the picture's right or bottom edge is left out.
