@@ -3,7 +3,7 @@
 import parallel
 import vectors { Vec3, is_finite, vec3 }
 import ./color
-import ./columns
+import ./columns { WellWidth, Widening }
 import ./fragment { Paint }
 import ./raster { Point, Triangle }
 import ./rect { Rect }
@@ -149,10 +149,16 @@ fn Camera.one_batch(self, faces: [Face], picture: Rect) -> List<Triangle> fails 
   faces.filter_map(face => @triangle(face, picture))
 }
 
-pub fn project(scene: Scene, from: Viewpoint, picture: Rect) -> List<Triangle> fails Unviewable {
+pub fn project(
+  scene: Scene,
+  from: Viewpoint,
+  picture: Rect,
+  well_width: WellWidth = 0,
+) -> List<Triangle> fails Unviewable {
   camera = Camera(scene, from, picture)
   var triangles = camera.triangles(scene.faces, picture)
-  of_wells = parallel.map(columns.of_scene(scene), cylinder => {
+  widening = Widening { width: well_width, scale: camera.scale }
+  of_wells = parallel.map(columns.of_scene(scene, widening), cylinder => {
     camera.one_batch(cylinder.faces(camera.scale), picture)
   })
 

@@ -9,6 +9,23 @@ import ./well_log { WellLog }
 
 pub fn is_drawn(well: Well, scene: Scene) -> Bool { scene.materials[well.material].is_shown() }
 
+// The fewest pixels wide that a well is shown.
+pub type WellWidth = Int where 0 <= it <= 1000
+
+// `scale` is how many pixels wide a unit of the scene looks.
+pub data Widening { width: WellWidth, scale: F64 }
+
+// A well that falls short by less than this many pixels is wide enough, but for a float's error.
+const width_tolerance = 1e-6
+
+fn Widening.applies_to(self, well: Well) -> Bool {
+  2.0 * well.radius * @scale < F64(@width) - width_tolerance
+}
+
+pub fn Widening.shown_radius(self, well: Well) -> F64 {
+  if @applies_to(well) { F64(@width) / 2.0 / @scale } else { well.radius }
+}
+
 // It's upright, and closed at both ends. `line` is its well's, in the scene.
 pub type Cylinder {
   x: F64,
@@ -21,14 +38,15 @@ pub type Cylinder {
   line: Size,
 }
 
-pub fn of_scene(scene: Scene) -> List<Cylinder> {
-  well_log.of_scene(scene).flat_map(log => of_well(log, scene))
+pub fn of_scene(scene: Scene, widening: Widening) -> List<Cylinder> {
+  well_log.of_scene(scene).flat_map(log => of_well(log, scene, widening))
 }
 
-fn of_well(log: WellLog, scene: Scene) -> List<Cylinder> {
+fn of_well(log: WellLog, scene: Scene, widening: Widening) -> List<Cylinder> {
   if not is_drawn(log.well, scene) { return [] }
 
-  Well { x, y, top, bottom, radius, material, line, .. } = log.well
+  Well { x, y, top, bottom, material, line, .. } = log.well
+  radius = widening.shown_radius(log.well)
   paint = scene.materials[material].paint
   column = Cylinder { x, y, top, bottom, radius, material, paint, line }
 

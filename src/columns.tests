@@ -6,10 +6,16 @@ import ./survey { Survey, Viewer }
 
 const cube = "frame -10 -10 -10 10 10 10\nbackground #000000"
 
-fn drawn(text: Str, bearing: Int, elevation: Int, side: render.Side = 40) -> Picture {
+fn drawn(
+  text: Str,
+  bearing: Int,
+  elevation: Int,
+  side: render.Side = 40,
+  well_width: WellWidth = 0,
+) -> Picture {
   canvas = Canvas { width: side, height: side, background: 0, tile_side: 64, pool: 4096 }
   from = Viewpoint { bearing: F64(bearing), elevation: F64(elevation) }
-  render.draw(camera.project(scene.parse(text), from, canvas.bounds()), canvas)
+  render.draw(camera.project(scene.parse(text), from, canvas.bounds(), well_width), canvas)
 }
 
 test "a column is round to a sixteenth of a pixel, at any size" {
@@ -32,6 +38,27 @@ test "a well that's out of reach is refused by its line, unless it isn't drawn" 
     15,
   ) fails camera.Unviewable.too_far(3)
   expect drawn("{cube}\n{well}\nmaterial steel #ffffff 0%", 155, 15) == drawn(cube, 155, 15)
+}
+
+test "from the side, a widened collar is twice the width across and half of it tall" {
+  stretch = each(0.01, 1.0, 10.0, 500.0)
+  (end, height) = (10.0 / stretch, 5.0 / stretch)
+  text = """
+    frame -10 -10 {-end} 10 10 {end}
+    exaggerate {stretch}
+    material glass #000000 50%
+    material clay #ff0000 30%
+    triangle clay -9 -9 {height}  9 -9 {height}  0 9 {height}
+    well w glass 2 0 {end} {-end} 0.001
+    """
+
+  // The center line is 23.8 pixels across, and it meets the clay 10.5 down.
+  for at, pixel in drawn(text, 180, 0, well_width: 6).pixels {
+    (x, y) = (at % 40, at / 40)
+    is_collar = 18 <= x < 30 and 9 <= y < 12
+    is_column = 21 <= x < 27 and 1 <= y < 39 and not is_collar
+    expect (pixel.color[0] > 0, Int(pixel.layers)) == (is_collar, 2 * Int(is_column))
+  }
 }
 
 // A true cylinder, in the viewer's space. Shading and black glass leave a hue's channels lit.
@@ -87,13 +114,16 @@ test "wells look as they do when rays are cast at true cylinders" (seed: u32) {
   (bearing, elevation) = (rng.between(0, 360), rng.between(1, 89) * (2 * rng.below(2) - 1))
   exaggeration = 2.0.pow(3.0 * rng.float() - 1.5)
   viewer = Survey.of_cube(40, bearing, elevation, exaggeration).viewer()
+  well_width = each(0, 1 + Int(seed) % 8)
 
   var lines = Stuff.all.map(stuff => "material {stuff.name} {stuff.look}"), solids = List<Solid>()
   for well in 0..3 {
     (x, y) = (F64(6 * well - 6), F64(rng.between(-8, 8)))
     (top, bottom) = (F64(rng.between(1, 9)), F64(rng.between(-9, 0)))
-    (radius, casing) = (1.0 + 2.0 * rng.float(), Stuff.all[rng.below(3)])
-    lines.push("well w{well} {casing.name} {x} {y} {top} {bottom} {radius}")
+    (stout, casing) = (1.0 + 2.0 * rng.float(), Stuff.all[rng.below(3)])
+    surveyed = if well_width > 0 and rng.below(2) == 0 { stout / 1000.0 } else { stout }
+    lines.push("well w{well} {casing.name} {x} {y} {top} {bottom} {surveyed}")
+    radius = max(surveyed, F64(well_width) * viewer.pixel_side / 2.0)
     if casing != :air {
       center = vec3(x, y, (top + bottom) / 2.0 * exaggeration)
       half_height = (top - bottom) / 2.0 * exaggeration
@@ -123,7 +153,8 @@ test "wells look as they do when rays are cast at true cylinders" (seed: u32) {
     }
   }
 
-  picture = drawn("{cube}\nexaggerate {exaggeration}\n{lines.join("\n")}", bearing, elevation)
+  text = "{cube}\nexaggerate {exaggeration}\n{lines.join("\n")}"
+  picture = drawn(text, bearing, elevation, well_width: well_width)
   var settled = 0
   for at, pixel in picture.pixels {
     expected = look(solids, viewer, viewer.rays[at]) else continue

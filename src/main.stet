@@ -3,6 +3,7 @@ import cli
 import io
 import system
 import ./camera { Viewpoint }
+import ./columns { WellWidth }
 import ./crowding
 import ./island
 import ./labels { LeftOut }
@@ -29,6 +30,7 @@ data Draw {
   tile: TileSide = 64,        // the side of a tile before any split, in pixels
   pool: Capacity = 24_576,    // how many translucent fragments a tile may hold
   labels: Bool,               // letter the view with a key and the wells' names
+  well_width: WellWidth = 0,  // show thinner wells this many pixels wide
 }
 
 data Sample {
@@ -40,7 +42,7 @@ type Elevation = Int where -90 <= it <= 90
 type TileSide = Int where 1 <= it <= 1024
 
 Command is cli.Cli
-Draw is cli.Cli
+Draw is cli.Cli { well_width as "--well-width PIXELS" }
 Sample is cli.Cli
 
 // Each case holds the message for the user.
@@ -72,7 +74,10 @@ fn render_scene(parsed: Scene, options: Draw) -> Picture fails Failure {
   }
 
   from = options.viewpoint()
-  triangles = camera.project(parsed, from, canvas.bounds()) catch e { fail :bad_scene("{e}") }
+  triangles = camera.project(parsed, from, canvas.bounds(), options.well_width) catch e {
+    fail :bad_scene("{e}")
+  }
+
   render.draw(triangles, canvas) catch worst {
     fail :bad_scene("{worst}, so this view needs --pool {worst.layers} or more")
   }

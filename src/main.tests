@@ -415,3 +415,49 @@ test "a well is drawn and named alike in a unit so small that its square is 0" w
     expect views[0] == views[1] and label_reader.find(views[1], 80, "w").size == 1
   })
 }
+
+const borehole = """
+  frame 0 0 -100 1000 1000 0
+  exaggerate 10
+  material casing #202020 50%
+  well school casing 500 500 -10 -90
+  """
+
+const draw_borehole = "draw - {outputs} --width 200 --height 200 --bearing 180"
+
+test "--well-width widens a thin well and its collars, and not a stout one" with scenarios {
+  land = "material land #90c838 24%\ntriangle land 0 0 -10  1000 0 -10  500 1000 -10"
+  with_tool(() => {
+    (options, rest, worst) = each(
+      ("--elevation 0", "0.1", "(0, 0) has 0"),
+      ("--elevation 0 --well-width 0", "0.1", "(0, 0) has 0"),
+      ("--elevation 0 --well-width 6", "0.1", "(97, 24) has 2"),
+      ("--elevation 0 --well-width 6", "40", "(92, 24) has 2"),
+      ("--elevation 0 --well-width 8", "0.1\n{land}", "(96, 26) has 2"),
+      ("--elevation 90 --well-width 10", "0.1", "(98, 95) has 2"),
+      ("--elevation 0 --well-width 1000", "0.1", "(0, 24) has 2"),
+    )
+    expect run_command("{draw_borehole} {options}", input: "{borehole} {rest}\n")
+      == CommandResult { stderr: "Most crowded: pixel {worst} layers. Tiles split: 0.\n" }
+  })
+}
+
+test "a widened column takes two entries in the pool" with scenarios {
+  with_tool(() => {
+    command = "{draw_borehole} --elevation 0 --pool 1 --well-width 6"
+    result = run_command(command, input: "{borehole} 0.1\n")
+    expect_refusal(result, 1, "pixel (97, 24) has 2 layers, so this view needs --pool 2 or more")
+  })
+}
+
+test "--well-width takes a whole number from 0 to 1000, and isn't for log" with scenarios {
+  with_tool(() => {
+    command = each(
+      "draw - {outputs} --well-width {each("1001", "-1", "2.5", "wide", "")}",
+      "log - --well-width 6",
+    )
+    result = run_command(command, input: "{borehole} 0.1\n")
+    expect result.exit_code == 2 and result.stdout == "" and result.stderr.contains("--well-width")
+    expect read_file("view.png") == "old"
+  })
+}
