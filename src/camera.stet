@@ -167,13 +167,18 @@ pub fn project(
 }
 
 // The tops of the drawn wells that no opaque triangle hides, in byte order of name.
-pub fn tops_in_sight(scene: Scene, from: Viewpoint, picture: Rect) -> List<Wellhead>
-    fails Unviewable {
+pub fn tops_in_sight(
+  scene: Scene,
+  from: Viewpoint,
+  picture: Rect,
+  well_width: WellWidth = 0,
+) -> List<Wellhead> fails Unviewable {
   camera = Camera(scene, from, picture)
+  widening = Widening { width: well_width, scale: camera.scale }
   heads = scene.wells.filter(well => columns.is_drawn(well, scene)).map(well => Wellhead {
     name: well.name,
     center: camera.project(vec3(well.x, well.y, well.top)),
-    rise: well.radius * camera.scale * from.elevation.to_radians().sin().abs(),
+    rise: widening.shown_radius(well) * camera.scale * from.elevation.to_radians().sin().abs(),
   })
 
   var opaque = List<[Point; 3]>()

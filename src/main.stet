@@ -88,7 +88,7 @@ fn finished_view(parsed: Scene, options: Draw) -> (Picture, List<LeftOut>) fails
   if not options.labels { return (picture, []) }
 
   bounds = Rect { left: 0, top: 0, right: picture.width, bottom: picture.height }
-  heads = camera.tops_in_sight(parsed, options.viewpoint(), bounds) catch e {
+  heads = camera.tops_in_sight(parsed, options.viewpoint(), bounds, options.well_width) catch e {
     fail :bad_scene("{e}")
   }
 

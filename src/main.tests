@@ -461,3 +461,37 @@ test "--well-width takes a whole number from 0 to 1000, and isn't for log" with 
     expect read_file("view.png") == "old"
   })
 }
+
+test "a widened well's name is just above its top as that's shown" with scenarios {
+  with_tool(() => {
+    // The top's center is 100 pixels down, and its rim rises 0, 10.25 or 20.5 above that.
+    (elevation, rim) = each((0, 100), (30, 89), (90, 79), (-90, 79))
+    command = "{draw_borehole} --elevation {elevation} --well-width 41 --labels"
+    expect run_command(command, input: "{school} 5 5 -5 -8 0.001").exit_code == 0
+    expect label_reader.find(pixels_of("view.png", 200), 200, "school") == [(83, rim - 13)]
+  })
+}
+
+test "--well-width changes nothing where each drawn well is that wide, if only just" (
+  bearing: Bearing,
+) with scenarios {
+  // The frame's height sets the scale, so the first well is 19 pixels wide. Floats make it less.
+  text = """
+    frame 0 0 -1.3 0.6 0.6 0
+    material casing #202020 50%
+    material clay #f07820 30%
+    material air #000000 0%
+    triangle clay 0 0 -0.4  1 0 -0.4  0 1 -0.5
+    well just casing 0.1 0.1 -0.2 -0.8 0.13
+    well stout casing 0.4 0.4 -0.3 -0.8 0.17
+    well off air 0.3 0.1 -0.2 -0.8 0.001
+    """
+
+  with_tool(() => {
+    command = "draw - {outputs} --width 100 --height 100 --bearing {bearing} --elevation 0 --labels"
+    plain = run_command(command, input: text)
+    (view, map) = (read_file_bytes("view.png"), read_file_bytes("map.png"))
+    expect plain.exit_code == 0 and run_command("{command} --well-width 19", input: text) == plain
+    expect read_file_bytes("view.png") == view and read_file_bytes("map.png") == map
+  })
+}
