@@ -3,7 +3,7 @@
 import parallel
 import vectors { Vec3, is_finite, vec3 }
 import ./color
-import ./columns { WellWidth, Widening }
+import ./columns { Cylinder, WellWidth, Widening }
 import ./fragment { Paint }
 import ./raster { Point, Triangle }
 import ./rect { Rect }
@@ -71,6 +71,24 @@ fn extent(size: Vec3<F64>, axis: Vec3<F64>) -> F64 { size.dot(axis.map(part => p
 fn Camera.project(self, place: Place) -> Point {
   offset = place - @target
   @center + vec3(offset.dot(@right), offset.dot(@down), offset.dot(@away))
+}
+
+// The same view, in axes that are moved to (x, y), and turned so that x runs to the viewer's right.
+fn Camera.facing(self, x: F64, y: F64) -> Camera {
+  across = @right.map(part => part / @scale)
+  Camera {
+    target: vec3(0.0, 0.0, @target.z),
+    center: @project(vec3(x, y, @target.z)),
+    right: turned(@right, across),
+    down: turned(@down, across),
+    away: turned(@away, across),
+    scale: @scale,
+  }
+}
+
+// A vector's parts in upright axes whose x is along a level unit vector.
+fn turned(vector: Vec3<F64>, x_axis: Vec3<F64>) -> Vec3<F64> {
+  vec3(vector.dot(x_axis), vector.dot(vec3(-x_axis.y, x_axis.x, 0.0)), vector.z)
 }
 
 fn Camera.outline(self, face: Face) -> [Point; 3] {
@@ -149,6 +167,14 @@ fn Camera.one_batch(self, faces: [Face], picture: Rect) -> List<Triangle> fails 
   faces.filter_map(face => @triangle(face, picture))
 }
 
+// A widened cylinder has to be exactly its width, or it could slip between two pixels' centers. In
+// axes of its own, it has a corner at each side of its outline, and no large x or y to round them.
+fn Camera.cylinder_triangles(self, cylinder: Cylinder, picture: Rect) -> List<Triangle>
+    fails Unviewable {
+  if not cylinder.is_widened { return @one_batch(cylinder.faces(@scale), picture) }
+  @facing(cylinder.x, cylinder.y).one_batch(cylinder.at_origin().faces(@scale), picture)
+}
+
 pub fn project(
   scene: Scene,
   from: Viewpoint,
@@ -159,7 +185,7 @@ pub fn project(
   var triangles = camera.triangles(scene.faces, picture)
   widening = Widening { width: well_width, scale: camera.scale }
   of_wells = parallel.map(columns.of_scene(scene, widening), cylinder => {
-    camera.one_batch(cylinder.faces(camera.scale), picture)
+    camera.cylinder_triangles(cylinder, picture)
   })
 
   for batch in take of_wells { triangles.append(batch) }

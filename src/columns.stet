@@ -28,11 +28,12 @@ pub fn Widening.shown_radius(self, well: Well) -> F64 {
 
 // It's upright, and closed at both ends. `line` is its well's, in the scene.
 pub type Cylinder {
-  x: F64,
-  y: F64,
+  pub readonly x: F64,
+  pub readonly y: F64,
   top: F64,
   bottom: F64,
   radius: F64,
+  pub readonly is_widened: Bool,
   material: MaterialId,
   paint: Paint,
   line: Size,
@@ -47,8 +48,9 @@ fn of_well(log: WellLog, scene: Scene, widening: Widening) -> List<Cylinder> {
 
   Well { x, y, top, bottom, material, line, .. } = log.well
   radius = widening.shown_radius(log.well)
+  is_widened = widening.applies_to(log.well)
   paint = scene.materials[material].paint
-  column = Cylinder { x, y, top, bottom, radius, material, paint, line }
+  column = Cylinder { x, y, top, bottom, radius, is_widened, material, paint, line }
 
   var found: List<Cylinder> = [column]
   half_height = radius / scene.exaggeration / 2.0
@@ -69,6 +71,8 @@ fn of_well(log: WellLog, scene: Scene, widening: Widening) -> List<Cylinder> {
 
   found
 }
+
+pub fn Cylinder.at_origin(self) -> Cylinder { Cylinder { ..self, x: 0.0, y: 0.0 } }
 
 // `scale` is how many pixels wide a unit of the scene looks.
 pub fn Cylinder.faces(self, scale: F64) -> List<Face> {
