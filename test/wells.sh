@@ -47,3 +47,22 @@ tail -n 1 first.log | cmp - plain.log
 # The sample's labels all fit in the largest picture.
 "$PROGRAM" sample --detail 2 | draw largest - --width 16384 --height 16384 --labels
 test "$(wc -l < largest.log)" -eq 1
+
+# The sample's wells are 12.6 pixels wide. Up to that, it gives the files and the summary that the
+# program wrote before it had --well-width.
+for option in '' '--well-width 12'; do
+  "$PROGRAM" sample | draw stout - --labels $option
+  test "$(cat stout.png stout-map.png stout.log | cksum)" = '2522214903 817306'
+done
+
+# Widened wells look the same whatever their real radius, and in any order.
+awk '$1 == "well" { $8 = 0.1 } 1' island.scene | draw wide - --labels --well-width 13
+draw wide-reordered reordered.scene --labels --well-width 13
+cmp wide.png wide-reordered.png
+cmp wide-map.png wide-reordered-map.png
+cmp wide.log wide-reordered.log
+test "$(cksum < wide-map.png)" != "$(cksum < first-map.png)"
+
+# The widest wells are drawn and named in the largest picture.
+"$PROGRAM" sample --detail 2 | draw widest - --width 16384 --height 16384 --labels --well-width 1000
+test "$(wc -l < widest.log)" -eq 1
