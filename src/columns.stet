@@ -5,7 +5,7 @@ import ./color
 import ./fragment { Paint }
 import ./raster
 import ./scene { Face, MaterialId, Scene, Well }
-import ./well_log { WellLog }
+import ./well_log { Row, WellLog }
 
 pub fn is_drawn(well: Well, scene: Scene) -> Bool { scene.materials[well.material].is_shown() }
 
@@ -43,7 +43,39 @@ pub fn of_scene(scene: Scene, widening: Widening) -> List<Cylinder> {
   well_log.of_scene(scene).flat_map(log => of_well(log, scene, widening))
 }
 
+// Whether it has a row's material, and reaches this far above and below that row's height.
+spec fn Cylinder.marks(self, log: WellLog, row: Row, reach: F64) -> Bool {
+  height = F64(log.height_at(row.depth)) / 100.0
+  @material == row.material
+    and identical(@top, height + reach)
+    and identical(@bottom, height - reach)
+}
+
 fn of_well(log: WellLog, scene: Scene, widening: Widening) -> List<Cylinder> {
+  // However wide it's shown, a well keeps its center line, its ends and its material.
+  claim result.is_empty() == (scene.materials[log.well.material].paint.opacity() == 0)
+  claim every part in result {
+    identical(part.x, log.well.x) and identical(part.y, log.well.y)
+  }
+
+  claim if result.first() is some(first) {
+    identical(first.top, log.well.top)
+      and identical(first.bottom, log.well.bottom)
+      and first.paint == scene.materials[log.well.material].paint
+  }
+
+  // Each collar is centered on a row of the log.
+  claim every at in 1..result.size {
+    any row in log.drilled() {
+      result[at].marks(log, row, result[0].radius / scene.exaggeration / 2.0)
+    }
+  }
+
+  // One that's wide enough is left alone.
+  claim if 2.0 * log.well.radius * widening.scale >= F64(widening.width) and result.size > 0 {
+    identical(result[0].radius, log.well.radius) and every part in result { not part.is_widened }
+  }
+
   if not is_drawn(log.well, scene) { return [] }
 
   Well { x, y, top, bottom, material, line, .. } = log.well
