@@ -96,6 +96,23 @@ test "from the side, a widened collar is twice the width across and half of it t
   }
 }
 
+fn flat(material: Str, height: F64) -> Text {
+  "triangle {material} -99 -99 {height}  99 -99 {height}  0 99 {height}"
+}
+
+test "a collar that's just under flat rock stays hidden" {
+  ground = """
+    {cube}
+    material rock #808080 100%
+    material clay #ff0000 30%
+    {flat("rock", 0.0)}
+    {flat("clay", -0.02)}
+    """
+
+  expect drawn("{ground}\nwell w clay 0 0 -0.01 -5 0.001", 155, 30, well_width: 8)
+    == drawn(ground, 155, 30)
+}
+
 // A true cylinder, in the viewer's space. Shading and black glass leave a hue's channels lit.
 data Solid { center: Vec3<F64>, radius: F64, half_height: F64, hue: Int, is_opaque: Bool }
 

@@ -495,3 +495,34 @@ test "--well-width changes nothing where each drawn well is that wide, if only j
     expect read_file_bytes("view.png") == view and read_file_bytes("map.png") == map
   })
 }
+
+// A borehole that's 2 m behind the middle of a wall, which hangs down to `foot`.
+fn behind_wall(west_y: Int, east_y: Int, foot: Int) -> Text {
+  """
+    frame 0 0 -1000 1000 1000 0
+    material rock #48423e 100%
+    material casing #ff0000 50%
+    triangle rock 0 {west_y} 0  1000 {east_y} 0  1000 {east_y} {foot}
+    triangle rock 0 {west_y} 0  1000 {east_y} {foot}  0 {west_y} {foot}
+    well school casing 500 500 -400 -600 0.1
+    """
+}
+
+test "a widened well shows only below the wall that it stands behind" with scenarios {
+  (text, worst, rows) = each(
+    (behind_wall(498, 498, -1000), "(0, 0) has 0", 0),
+    (behind_wall(-2, 998, -1000), "(0, 0) has 0", 0),
+    (behind_wall(498, 498, -500), "(95, 100) has 2", 19),
+  )
+
+  with_tool(() => {
+    command = "{draw_borehole} --elevation 0 --well-width 10 --tile 200 --pool 380"
+    expect run_command(command, input: text.replace("well", "#")).exit_code == 0
+    bare = pixels_of("view.png", 200)
+    expect run_command(command, input: text)
+      == CommandResult { stderr: "Most crowded: pixel {worst} layers. Tiles split: 0.\n" }
+    for at, pixel in pixels_of("view.png", 200) {
+      expect (pixel != bare[at]) == (95 <= at % 200 < 105 and 100 <= at / 200 < 100 + rows)
+    }
+  })
+}
