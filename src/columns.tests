@@ -1,4 +1,4 @@
-import random
+import random { Rng }
 import vectors { Vec3 }
 import ./camera { Viewpoint }
 import ./render { Canvas, Picture }
@@ -113,6 +113,42 @@ test "a collar that's just under flat rock stays hidden" {
     == drawn(ground, 155, 30)
 }
 
+type Corners = [Vec3<F64>; 3]
+
+fn triangle_line(material: Str, corners: Corners) -> Text {
+  "triangle {material} {corners.map(at => "{at.x} {at.y} {at.z}").join("  ")}"
+}
+
+type Elevation = Int where -90 <= it <= 90
+
+test "a well that's sealed in rock changes no pixel, at any width and from anywhere" (
+  any_bearing: Bearing,
+  any_elevation: Elevation,
+  seed: u32,
+) {
+  // The shell comes to a point on the center line at each end, so its seams run along that line.
+  var rng = random.new(seed)
+  (x, y) = (F64(rng.between(-5, 5)), F64(rng.between(-5, 5)))
+  (girth, waist) = (10.0.powi(rng.between(-3, 0)), F64(rng.between(-3, 3)))
+  rim = [(1.0, 0.0), (0.0, 1.0), (-1.0, 0.0), (0.0, -1.0)].map(
+    ((east, north)) => vec3(x + girth * east, y + girth * north, waist)
+  )
+
+  var ground = "{cube}\nmaterial rock #808080 100%\nmaterial clay #ff0000 30%\n"
+  ground.add("exaggerate {2.0.powi(rng.between(0, 3))}\n{flat("clay", 8.0 * rng.float() - 4.0)}\n")
+  for at in 0..8 {
+    tip = vec3(x, y, if at < 4 { 9.0 } else { -9.0 })
+    ground.add("{triangle_line("rock", [tip, rim[at % 4], rim[(at + 1) % 4]])}\n")
+  }
+
+  well = "well w {["rock", "clay"][rng.below(2)]} {x} {y} 4 -4 {girth / 100.0}"
+  (bearing, elevation) =
+    each((any_bearing, any_elevation), (45 * rng.below(8), 45 * rng.between(-2, 2)))
+  width = [1, 2, 5, 12, 40, 1000][rng.below(6)]
+  expect drawn("{ground}{well}", bearing, elevation, well_width: width)
+    == drawn(ground, bearing, elevation)
+}
+
 // A true cylinder, in the viewer's space. Shading and black glass leave a hue's channels lit.
 data Solid { center: Vec3<F64>, radius: F64, half_height: F64, hue: Int, is_opaque: Bool }
 
@@ -131,22 +167,30 @@ fn Solid.passage(self, viewer: Viewer, ray: Vec3<F64>, margin: F64) -> (F64, F64
 }
 
 // A pixel's hue and its count of layers, or none if flat sides or a tie could settle them.
-fn look(solids: [Solid], viewer: Viewer, ray: Vec3<F64>) -> (Int, Int)? {
-  // Each has the least and the most that its depth could be.
-  var surfaces = List<(F64, F64, Int)>()
-  for at, solid in solids {
+fn look(solids: [Solid], walls: [Corners], viewer: Viewer, ray: Vec3<F64>) -> (Int, Int)? {
+  // Each has the least and the most that its depth could be, its hue and whether it's opaque.
+  var surfaces = List<(F64, F64, Int, Bool)>()
+  for wall in walls {
+    hit = viewer.cast(ray, wall)
+    if hit.inset.abs() < 1e-4 { return none }
+    depth = hit.depth * viewer.pixel_side
+    if hit.inset > 0.0 { surfaces.push((depth, depth, Stuff.moss.hue, true)) }
+  }
+
+  for solid in solids {
     outer = solid.passage(viewer, ray, 0.002 * viewer.pixel_side) else continue
     inner = try solid.passage(viewer, ray, -0.07 * viewer.pixel_side)
-    surfaces.extend([(outer.0, inner.0, at), (inner.1, outer.1, at)])
+    surfaces.push((outer.0, inner.0, solid.hue, solid.is_opaque))
+    surfaces.push((inner.1, outer.1, solid.hue, solid.is_opaque))
   }
 
   surfaces.sort()
-  for layers, (_, most, at) in surfaces {
+  for layers, (_, most, hue, is_opaque) in surfaces {
     if surfaces.get(layers + 1) is some(next) and next.0 < most + 0.002 * viewer.pixel_side {
       return none
     }
 
-    if solids[at].is_opaque { return (solids[at].hue, layers) }
+    if is_opaque { return (hue, layers) }
   }
 
   (0, surfaces.size)
@@ -161,28 +205,70 @@ table Stuff | look: Str      | hue: Int {
   water     | "#0000ff 1%"   | 1
 }
 
+// It's upright, so it's in no log. Its corners keep off the wells' lines, and it's never edge on.
+fn any_wall(edit rng: Rng) -> Corners {
+  (x, y) = (F64(rng.between(-9, 9)) + 0.137, F64(rng.between(-9, 9)) + 0.419)
+  (far_x, far_y) = (F64(rng.between(-9, 9)) + 0.751, F64(rng.between(-9, 9)) + 0.283)
+  [
+    vec3(x, y, 12.0 * rng.float()),
+    vec3(x, y, -12.0 * rng.float()),
+    vec3(far_x, far_y, 5.0 * rng.normal()),
+  ]
+}
+
+fn is_behind(walls: [Corners], viewer: Viewer, place: Vec3<F64>) -> Bool {
+  walls.any(wall => {
+    hit = viewer.cast(place.times(viewer.stretch), wall)
+    hit.inset > 0.0 and hit.depth < 0.0
+  })
+}
+
+// The top, each height at which the answer changes, and the bottom.
+fn changes(top: F64, bottom: F64, answer: fn(F64) -> F64) -> List<F64> {
+  var found: List<F64> = [top]
+  step = (top - bottom) / 4096.0
+  for count in 0..4096 {
+    var above = top - step * F64(count), below = top - step * F64(count + 1)
+    if answer(above) == answer(below) { continue }
+    for _ in 0..30 {
+      middle = (above + below) / 2.0
+      if answer(middle) == answer(above) { above = middle } else { below = middle }
+    }
+
+    found.push(above)
+  }
+
+  found + [bottom]
+}
+
 test "wells look as they do when rays are cast at true cylinders" (seed: u32) {
   var rng = random.new(seed)
   (bearing, elevation) = (rng.between(0, 360), rng.between(1, 89) * (2 * rng.below(2) - 1))
   exaggeration = 2.0.pow(3.0 * rng.float() - 1.5)
   viewer = Survey.of_cube(40, bearing, elevation, exaggeration).viewer()
-  well_width = each(0, 1 + Int(seed) % 8)
+  (well_width, wall_count) = each((0, 0), (1 + Int(seed) % 8, 0), (1 + Int(seed) % 8, 3))
+  walls = List.filled_by(wall_count, _ => any_wall(edit rng))
 
   var lines = Stuff.all.map(stuff => "material {stuff.name} {stuff.look}"), solids = List<Solid>()
+  for wall in walls { lines.push(triangle_line("moss", wall)) }
   for well in 0..3 {
     (x, y) = (F64(6 * well - 6), F64(rng.between(-8, 8)))
     (top, bottom) = (F64(rng.between(1, 9)), F64(rng.between(-9, 0)))
     (stout, casing) = (1.0 + 2.0 * rng.float(), Stuff.all[rng.below(3)])
     surveyed = if well_width > 0 and rng.below(2) == 0 { stout / 1000.0 } else { stout }
     lines.push("well w{well} {casing.name} {x} {y} {top} {bottom} {surveyed}")
-    radius = max(surveyed, F64(well_width) * viewer.pixel_side / 2.0)
-    if casing != :air {
-      center = vec3(x, y, (top + bottom) / 2.0 * exaggeration)
-      half_height = (top - bottom) / 2.0 * exaggeration
+    wide = max(surveyed, F64(well_width) * viewer.pixel_side / 2.0)
+    ends = changes(top, bottom, z => {
+      if is_behind(walls, viewer, vec3(x, y, z)) { surveyed } else { wide }
+    })
+
+    for at in 1..ends.size {
+      if casing == :air { break }
+      middle = vec3(x, y, (ends[at - 1] + ends[at]) / 2.0)
       solids.push(Solid {
-        center,
-        radius,
-        half_height,
+        center: middle.times(viewer.stretch),
+        radius: if is_behind(walls, viewer, middle) { surveyed } else { wide },
+        half_height: (ends[at - 1] - ends[at]) / 2.0 * exaggeration,
         hue: casing.hue,
         is_opaque: casing == :steel,
       })
@@ -193,9 +279,9 @@ test "wells look as they do when rays are cast at true cylinders" (seed: u32) {
       (z, crossed) = (F64(rng.between(-9, 9)), Stuff.all[rng.between(2, 5)])
       lines.push("triangle {crossed.name} {x} {y} {z}  {x + 0.001} {y} {z}  {x} {y + 0.001} {z}")
       if casing != :air and crossed != :air and bottom <= z <= top {
-        center = vec3(x, y, z * exaggeration)
+        radius = if is_behind(walls, viewer, vec3(x, y, z)) { surveyed } else { wide }
         solids.push(Solid {
-          center,
+          center: vec3(x, y, z * exaggeration),
           radius: 2.0 * radius,
           half_height: radius / 2.0,
           hue: crossed.hue,
@@ -209,7 +295,7 @@ test "wells look as they do when rays are cast at true cylinders" (seed: u32) {
   picture = drawn(text, bearing, elevation, well_width: well_width)
   var settled = 0
   for at, pixel in picture.pixels {
-    expected = look(solids, viewer, viewer.rays[at]) else continue
+    expected = look(solids, walls, viewer, viewer.rays[at]) else continue
     [red, green, blue] = pixel.color
     expect (4 * Int(red > 0) + 2 * Int(green > 0) + Int(blue > 0), Int(pixel.layers)) == expected
     settled += 1

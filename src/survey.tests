@@ -47,7 +47,7 @@ pub fn Survey.generate(seed: u32) -> Survey {
       percent: rng.between(-5, 120).clamp(0, 100),
     }
 
-    added = viewer.rays.map(ray => viewer.cast(ray, surface))
+    added = viewer.rays.map(ray => viewer.cast(ray, surface.corners))
     if any at, hit in added { hit.is_close_call(hits[at]) } { continue }
     for at, hit in added {
       if hit.inset > 0.0 { hits[at].push(hit) }
@@ -90,7 +90,7 @@ pub fn Survey.look(self) -> List<Seen> {
   viewer.rays.map(ray => {
     var hits = List<(Int, u8, u32)>()
     for surface in @surfaces {
-      hit = viewer.cast(ray, surface)
+      hit = viewer.cast(ray, surface.corners)
       if hit.inset <= 0.0 { continue }
       opacity = (F64(surface.percent * 255) / 100.0).round().to_int() else panic("it's a byte")
       depth = (hit.depth * 1e6).to_int() else panic("it's near the frame")
@@ -159,7 +159,7 @@ fn Viewer.any_corners(self, edit rng: Rng) -> [Vector; 3] {
 }
 
 // In pixels: how far inside a surface's outline a ray passes, and where it meets its plane.
-type Hit { inset: F64, depth: F64 }
+pub data Hit { inset: F64, depth: F64 }
 
 // Whether snapping the corners or rounding the depths could settle what's seen. A survey has no
 // such surface, since floats can't say what's right there. model.tests can, and covers edges and
@@ -169,8 +169,8 @@ fn Hit.is_close_call(self, others: [Hit]) -> Bool {
     or (@inset > 0.0 and others.any(other => (@depth - other.depth).abs() < 2.0 / 1024.0))
 }
 
-fn Viewer.cast(self, ray: Vector, surface: Surface) -> Hit {
-  [a, b, c] = three(at => surface.corners[at].times(@stretch) - ray)
+pub fn Viewer.cast(self, ray: Vector, corners: [Vector; 3]) -> Hit {
+  [a, b, c] = three(at => corners[at].times(@stretch) - ray)
   normal = (b - a).cross(c - a)
   var inset = F64.infinity()
   for (from, to) in [(a, b), (b, c), (c, a)] {
