@@ -16,6 +16,7 @@ None.
 10. Labels change only the pixels that they're drawn on, and never the map or the summary line.
 11. Without `--well-width`, or where every well is already that wide, the pictures and messages are as they were before there was that option.
 12. Showing a well wider never moves it or its collars, and changes no log.
+13. A well that opaque triangles wholly hide at its real size, collars included, changes no pixel of the view or the map at any `--well-width`.
 
 ## Other rules
 - Scenes are plain text, with a line for each triangle or well.
@@ -35,7 +36,8 @@ None.
 - A collar is centered at its row's rounded height. It's a surface of its own, so it shows wherever it sticks out of opaque rock, even if the triangle that it marks is buried.
 - A column or a collar has flat sides, enough of them to be within 1/16 of a pixel of round.
 - A well is already wide enough for `--well-width` if its true circle is, to within a millionth of a pixel. It keeps its flat sides, so it may look up to 1/8 of a pixel narrower. A widened well is the full width from every bearing.
-- A widened column or collar hides, and is hidden, at the size that it's shown. So it shows wherever it sticks out of opaque rock, even if the real well is buried.
+- Whether a collar is widened goes by its crossing's own height, to within half a thousandth, and not by its row's. If that crossing is beyond both the column and its real collar, the nearest place on them is judged instead.
+- A column that's partly widened is one closed body with steps in it. A line of sight that leaves it and enters it again meets two more layers.
 - The sample's intakes are open tubes of triangles, so they're in no log, and can't be seen from straight above.
 - A well's top that lies on an opaque triangle, to within 1/1024 of a pixel, isn't behind it. Columns and collars never hide a name.
 - The key is one column. A material whose row would pass the picture's right or bottom edge is left out.

@@ -4,10 +4,12 @@ import parallel
 import vectors { Vec3, is_finite, vec3 }
 import ./color
 import ./columns { Cylinder, WellWidth, Widening }
+import ./cover { CenterLine, Cover, Stretch }
 import ./fragment { Paint }
 import ./raster { Point, Triangle }
 import ./rect { Rect }
-import ./scene { Face, Place, Scene }
+import ./scene { Face, Place, Scene, Well }
+import ./well_log
 import ./wellheads { Wellhead }
 
 // In degrees: the compass bearing on which the viewer stands, and how far above the horizon.
@@ -172,7 +174,38 @@ fn Camera.one_batch(self, faces: [Face], picture: Rect) -> List<Triangle> fails 
 fn Camera.cylinder_triangles(self, cylinder: Cylinder, picture: Rect) -> List<Triangle>
     fails Unviewable {
   if not cylinder.is_widened { return @one_batch(cylinder.faces(@scale), picture) }
-  @facing(cylinder.x, cylinder.y).one_batch(cylinder.at_origin().faces(@scale), picture)
+  faces = cylinder.at_origin().faces(@scale, east: -@right.y.atan2(@right.x))
+  @facing(cylinder.x, cylinder.y).one_batch(faces, picture)
+}
+
+fn Camera.opaque_outlines(self, scene: Scene) -> List<[Point; 3]> {
+  scene.faces.filter_map(face => if face.paint.is_opaque() { @outline(face) } else { none })
+}
+
+fn Camera.center_line(self, well: Well, scene: Scene) -> CenterLine {
+  CenterLine {
+    ends: Stretch { top: well.top, bottom: well.bottom },
+    head: @project(vec3(well.x, well.y, well.top)),
+    margin: columns.overhang(well, scene),
+  }
+}
+
+fn Camera.cylinders(self, scene: Scene, well_width: WellWidth) -> List<Cylinder> {
+  widening = Widening { width: well_width, scale: @scale }
+  logs = well_log.of_scene(scene)
+  covers = if scene.wells.any(well => widening.applies_to(well)) {
+    lines = logs.map(log => @center_line(log.well, scene))
+    cover.of_lines(lines, vec3(0.0, @down.z, @away.z), @opaque_outlines(scene))
+  } else {
+    List.filled(logs.size, Cover.empty())
+  }
+
+  var found = List<Cylinder>()
+  for at, log in logs {
+    found.append(columns.of_well(log, covers[at], scene, widening))
+  }
+
+  found
 }
 
 pub fn project(
@@ -183,8 +216,7 @@ pub fn project(
 ) -> List<Triangle> fails Unviewable {
   camera = Camera(scene, from, picture)
   var triangles = camera.triangles(scene.faces, picture)
-  widening = Widening { width: well_width, scale: camera.scale }
-  of_wells = parallel.map(columns.of_scene(scene, widening), cylinder => {
+  of_wells = parallel.map(camera.cylinders(scene, well_width), cylinder => {
     camera.cylinder_triangles(cylinder, picture)
   })
 
@@ -207,12 +239,7 @@ pub fn tops_in_sight(
     rise: widening.shown_radius(well) * camera.scale * from.elevation.to_radians().sin().abs(),
   })
 
-  var opaque = List<[Point; 3]>()
-  for face in scene.faces {
-    if face.paint.is_opaque() { opaque.push(camera.outline(face)) }
-  }
-
-  wellheads.in_sight(heads, opaque, picture)
+  wellheads.in_sight(heads, camera.opaque_outlines(scene), picture)
 }
 
 proof fn batches_join_up(

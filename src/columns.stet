@@ -1,11 +1,12 @@
 // Turns a well into faces: a column, and a collar wherever it passes through something.
 import math { pi, tau }
-import vectors { vec3 }
+import vectors { Vec2, Vec3, vec2 }
 import ./color
+import ./cover { Cover, Stretch }
 import ./fragment { Paint }
 import ./raster
-import ./scene { Face, MaterialId, Scene, Well }
-import ./well_log { Row, WellLog }
+import ./scene { Face, MaterialId, Place, Scene, Well }
+import ./well_log { Crossing, Row, WellLog }
 
 pub fn is_drawn(well: Well, scene: Scene) -> Bool { scene.materials[well.material].is_shown() }
 
@@ -18,7 +19,7 @@ pub data Widening { width: WellWidth, scale: F64 }
 // A well that falls short by less than this many pixels is wide enough, but for a float's error.
 const width_tolerance = 1e-6
 
-fn Widening.applies_to(self, well: Well) -> Bool {
+pub fn Widening.applies_to(self, well: Well) -> Bool {
   2.0 * well.radius * @scale < F64(@width) - width_tolerance
 }
 
@@ -26,7 +27,7 @@ pub fn Widening.shown_radius(self, well: Well) -> F64 {
   if @applies_to(well) { F64(@width) / 2.0 / @scale } else { well.radius }
 }
 
-// It's upright, and closed at both ends. `line` is its well's, in the scene.
+// It's upright. `line` is its well's, in the scene.
 pub type Cylinder {
   pub readonly x: F64,
   pub readonly y: F64,
@@ -37,96 +38,210 @@ pub type Cylinder {
   material: MaterialId,
   paint: Paint,
   line: Size,
+  top_end: End = :closed,
+  bottom_end: End = :closed,
 }
 
-pub fn of_scene(scene: Scene, widening: Widening) -> List<Cylinder> {
-  well_log.of_scene(scene).flat_map(log => of_well(log, scene, widening))
+// Cylinders that are joined make one body, with no surface inside it. A ring leaves a hole for a
+// narrower one.
+type End = closed | open | ring(hole_radius: F64)
+
+pub fn of_well(log: WellLog, hidden: Cover, scene: Scene, widening: Widening) -> List<Cylinder> {
+  // However wide it's shown, a well keeps its center line.
+  claim result.is_empty() == (scene.materials[log.well.material].paint.opacity() == 0)
+  claim every part in result { part.is_part_of(log.well, widening) }
+
+  if not is_drawn(log.well, scene) { return [] }
+  column(log.well, hidden, scene, widening) + collars(log, hidden, scene, widening)
 }
 
-// Whether it has a row's material, and reaches this far above and below that row's height.
-spec fn Cylinder.marks(self, log: WellLog, row: Row, reach: F64) -> Bool {
+// It's on the well's center line, and isn't widened if the well is wide enough.
+spec fn Cylinder.is_part_of(self, well: Well, widening: Widening) -> Bool {
+  identical(@x, well.x)
+    and identical(@y, well.y)
+    and not (@is_widened and 2.0 * well.radius * widening.scale >= F64(widening.width))
+}
+
+// Its stretches, from the top down.
+fn column(well: Well, hidden: Cover, scene: Scene, widening: Widening) -> List<Cylinder> {
+  // They run from the well's top to its bottom with no gap, in its material.
+  claim result.first() is some(first) and identical(first.top, well.top)
+  claim result.last() is some(last) and identical(last.bottom, well.bottom)
+  claim every at in 1..result.size { identical(result[at].top, result[at - 1].bottom) }
+  claim every part in result {
+    part.is_part_of(well, widening) and part.paint == scene.materials[well.material].paint
+  }
+
+  // Each has the well's real radius, unless none of it is hidden.
+  claim every part in result {
+    part.is_wide_only_in_sight(hidden) and (part.is_widened or identical(part.radius, well.radius))
+  }
+
+  Well { x, y, top, bottom, material, line, .. } = well
+  radius = widening.shown_radius(well)
+  is_widened = widening.applies_to(well)
+  paint = scene.materials[material].paint
+
+  var found = List<Cylinder>()
+  var rest = Cylinder { x, y, top, bottom, radius, is_widened, material, paint, line }
+  if not is_widened { return [rest] }
+
+  for done, stretch in hidden.stretches {
+    invariant every passed in hidden.stretches[..done] {
+      not rest.shares_height_with(passed.top, passed.bottom)
+    }
+
+    invariant every part in found { part.is_wide_only_in_sight(hidden) }
+
+    prove every later in done..hidden.stretches.size {
+      later == done or hidden.stretches[later].top <= stretch.top
+    }
+
+    if not (stretch.bottom < rest.top and bottom < stretch.top) { continue }
+
+    var thin = Cylinder { ..rest, radius: well.radius, is_widened: false }
+    if stretch.top < rest.top {
+      found.push(Cylinder { ..rest, bottom: stretch.top, bottom_end: :ring(well.radius) })
+      thin = Cylinder { ..thin, top: stretch.top, top_end: :open }
+    }
+
+    if stretch.bottom <= bottom { return found + [thin] }
+    found.push(Cylinder { ..thin, bottom: stretch.bottom, bottom_end: :open })
+    rest = Cylinder { ..rest, top: stretch.bottom, top_end: :ring(well.radius) }
+  }
+
+  found + [rest]
+}
+
+spec fn Cylinder.is_wide_only_in_sight(self, hidden: Cover) -> Bool {
+  not @is_widened
+    or every stretch in hidden.stretches { not @shares_height_with(stretch.top, stretch.bottom) }
+}
+
+spec fn Cylinder.shares_height_with(self, top: F64, bottom: F64) -> Bool {
+  bottom < @top and @bottom < top
+}
+
+// How far a collar reaches above and below its row, on a column of this radius.
+fn collar_reach(radius: F64, scene: Scene) -> F64 { radius / scene.exaggeration / 2.0 }
+
+fn height_of(row: Row, log: WellLog) -> F64 { F64(log.height_at(row.depth)) / 100.0 }
+
+// How far beyond a well's ends its collars may reach, at its real size. Their rows are rounded.
+pub fn overhang(well: Well, scene: Scene) -> F64 { collar_reach(well.radius, scene) + 0.01 }
+
+// A log goes by thousandths, so heights that are closer than this are the same.
+const height_tolerance = 0.0005
+
+// Rounding could sink a row into the rock that it marks, so this goes by the crossing itself. If
+// that's beyond both the column and its real collar, the nearest place on them stands in for it.
+fn is_in_sight(crossing: Crossing, log: WellLog, hidden: Cover, scene: Scene) -> Bool {
+  (height, reach) = (height_of(crossing.row, log), collar_reach(log.well.radius, scene))
+  (low, high) = (min(log.well.bottom, height - reach), max(log.well.top, height + reach))
+  not hidden.hides(Stretch {
+    top: (crossing.height + height_tolerance).clamp(low, high),
+    bottom: (crossing.height - height_tolerance).clamp(low, high),
+  })
+}
+
+// Whether it has a row's material, and is centered on that row's height.
+spec fn Cylinder.marks(self, row: Row, log: WellLog, scene: Scene, widening: Widening) -> Bool {
   height = F64(log.height_at(row.depth)) / 100.0
+  radius = if @is_widened { widening.shown_radius(log.well) } else { log.well.radius }
+  reach = radius / scene.exaggeration / 2.0
   @material == row.material
     and identical(@top, height + reach)
     and identical(@bottom, height - reach)
 }
 
-fn of_well(log: WellLog, scene: Scene, widening: Widening) -> List<Cylinder> {
-  // However wide it's shown, a well keeps its center line, its ends and its material.
-  claim result.is_empty() == (scene.materials[log.well.material].paint.opacity() == 0)
+fn collars(log: WellLog, hidden: Cover, scene: Scene, widening: Widening) -> List<Cylinder> {
   claim every part in result {
-    identical(part.x, log.well.x) and identical(part.y, log.well.y)
+    part.is_part_of(log.well, widening)
+      and any row in log.drilled() { part.marks(row, log, scene, widening) }
   }
 
-  claim if result.first() is some(first) {
-    identical(first.top, log.well.top)
-      and identical(first.bottom, log.well.bottom)
-      and first.paint == scene.materials[log.well.material].paint
+  var in_sight = Set<Row>()
+  for crossing in log.crossings {
+    if is_in_sight(crossing, log, hidden, scene) { in_sight.add(crossing.row) }
   }
 
-  // Each collar is centered on a row of the log.
-  claim every at in 1..result.size {
-    any row in log.drilled() {
-      result[at].marks(log, row, result[0].radius / scene.exaggeration / 2.0)
-    }
+  rows = log.drilled().filter(row => scene.materials[row.material].is_shown())
+  rows.map(row => collar(row, in_sight.has(row), log, scene, widening))
+}
+
+fn collar(row: Row, is_seen: Bool, log: WellLog, scene: Scene, widening: Widening) -> Cylinder {
+  claim result.is_part_of(log.well, widening) and result.marks(row, log, scene, widening)
+
+  is_widened = is_seen and widening.applies_to(log.well)
+  radius = if is_widened { widening.shown_radius(log.well) } else { log.well.radius }
+  Cylinder {
+    x: log.well.x,
+    y: log.well.y,
+    top: height_of(row, log) + collar_reach(radius, scene),
+    bottom: height_of(row, log) - collar_reach(radius, scene),
+    radius: 2.0 * radius,
+    is_widened,
+    material: row.material,
+    paint: fragment.paint(scene.materials[row.material].paint.color(), color.opaque),
+    line: log.well.line,
   }
-
-  // One that's wide enough is left alone.
-  claim if 2.0 * log.well.radius * widening.scale >= F64(widening.width) and result.size > 0 {
-    identical(result[0].radius, log.well.radius) and every part in result { not part.is_widened }
-  }
-
-  if not is_drawn(log.well, scene) { return [] }
-
-  Well { x, y, top, bottom, material, line, .. } = log.well
-  radius = widening.shown_radius(log.well)
-  is_widened = widening.applies_to(log.well)
-  paint = scene.materials[material].paint
-  column = Cylinder { x, y, top, bottom, radius, is_widened, material, paint, line }
-
-  var found: List<Cylinder> = [column]
-  half_height = radius / scene.exaggeration / 2.0
-  for row in log.drilled() {
-    crossed = scene.materials[row.material]
-    if not crossed.is_shown() { continue }
-
-    height = F64(log.height_at(row.depth)) / 100.0
-    found.push(Cylinder {
-      ..column,
-      top: height + half_height,
-      bottom: height - half_height,
-      radius: 2.0 * radius,
-      material: row.material,
-      paint: fragment.paint(crossed.paint.color(), color.opaque),
-    })
-  }
-
-  found
 }
 
 pub fn Cylinder.at_origin(self) -> Cylinder { Cylinder { ..self, x: 0.0, y: 0.0 } }
 
-// `scale` is how many pixels wide a unit of the scene looks.
-pub fn Cylinder.faces(self, scale: F64) -> List<Face> {
+// `scale` is how many pixels wide a unit of the scene looks. A hole's first corner is at the angle
+// `east`, where a cylinder that's drawn in the scene's own axes has one.
+pub fn Cylinder.faces(self, scale: F64, east: F64 = 0.0) -> List<Face> {
   sides = count_sides(@radius * scale)
-  rim = List.filled_by(sides, side => {
-    angle = tau * F64(side) / F64(sides)
-    (@x + @radius * angle.cos(), @y + @radius * angle.sin())
-  })
+  rim = @circle(@radius, sides, 0.0)
+  var found = @end_faces(@top_end, @top, rim, scale, east)
+  found.append(@end_faces(@bottom_end, @bottom, rim, scale, east))
+  for side, corner in rim {
+    next = rim[(side + 1) % sides]
+    found.push([Vec3.of(corner, @top), Vec3.of(corner, @bottom), Vec3.of(next, @top)])
+    found.push([Vec3.of(next, @top), Vec3.of(corner, @bottom), Vec3.of(next, @bottom)])
+  }
 
-  (top_center, bottom_center) = (vec3(@x, @y, @top), vec3(@x, @y, @bottom))
-  var found = List<Face>()
-  for side, (x, y) in rim {
-    (next_x, next_y) = rim[(side + 1) % sides]
-    (top, next_top) = (vec3(x, y, @top), vec3(next_x, next_y, @top))
-    (bottom, next_bottom) = (vec3(x, y, @bottom), vec3(next_x, next_y, @bottom))
-    for corners in [
-      [top_center, top, next_top],
-      [top, bottom, next_top],
-      [next_top, bottom, next_bottom],
-      [bottom_center, next_bottom, bottom],
-    ] {
-      found.push(Face { corners, material: @material, paint: @paint, line: @line })
+  found.map(corners => Face { corners, material: @material, paint: @paint, line: @line })
+}
+
+fn Cylinder.circle(self, radius: F64, sides: Int, first_angle: F64) -> List<Vec2<F64>> {
+  List.filled_by(sides, side => {
+    angle = first_angle + tau * F64(side) / F64(sides)
+    vec2(@x + radius * angle.cos(), @y + radius * angle.sin())
+  })
+}
+
+fn Cylinder.end_faces(
+  self,
+  end: End,
+  height: F64,
+  rim: [Vec2<F64>],
+  scale: F64,
+  east: F64,
+) -> List<[Place; 3]> {
+  flat: List<[Vec2<F64>; 3]> = match end {
+    :closed => List.filled_by(rim.size, at => [vec2(@x, @y), rim[at], rim[(at + 1) % rim.size]])
+    :open => []
+    :ring(radius) => ring(rim, @circle(radius, count_sides(radius * scale), east), east)
+  }
+
+  flat.map(([a, b, c]) => [Vec3.of(a, height), Vec3.of(b, height), Vec3.of(c, height)])
+}
+
+// Fills the space between two circles' corners. The hole's start at an angle, and the rim's at 0.
+fn ring(rim: [Vec2<F64>], hole: [Vec2<F64>], angle: F64) -> List<[Vec2<F64>; 3]> {
+  // Each of the rim's corners is joined to the hole's next one, going round.
+  lead = angle / tau * F64(rim.size * hole.size)
+  offset = lead.round().to_int() else panic("the angle is finite")
+  joins = List.filled_by(rim.size + 1, at => (at * hole.size - offset).ceil_div(rim.size))
+
+  var found = List<[Vec2<F64>; 3]>()
+  for at, corner in rim {
+    next = rim[(at + 1) % rim.size]
+    found.push([corner, next, hole[joins[at].floor_mod(hole.size)]])
+    for inner in joins[at]..joins[at + 1] {
+      found.push([next, hole[inner.floor_mod(hole.size)], hole[(inner + 1).floor_mod(hole.size)]])
     }
   }
 

@@ -1,5 +1,5 @@
 import random { Rng }
-import vectors { Vec3 }
+import vectors { vec3 }
 import ./camera { Viewpoint }
 import ./render { Canvas, Picture }
 import ./survey { Survey, Viewer }
@@ -147,6 +147,80 @@ test "a well that's sealed in rock changes no pixel, at any width and from anywh
   width = [1, 2, 5, 12, 40, 1000][rng.below(6)]
   expect drawn("{ground}{well}", bearing, elevation, well_width: width)
     == drawn(ground, bearing, elevation)
+}
+
+const quarry = """
+  {cube}
+  material rock #00ff00 100%
+  material clay #ff0000 30%
+  material glass #000000 50%
+  """
+
+// Whether a well at the origin changes any pixel outside its column, which is shown 6 wide.
+fn has_wide_collar(ground: Str, top: F64, radius: F64, bearing: Int) -> Bool {
+  bare = drawn("{quarry}\n{ground}", bearing, 60)
+  well = "well w glass 0 0 {top} -5 {radius}"
+  picture = drawn("{quarry}\n{ground}\n{well}", bearing, 60, well_width: 6)
+  any at, pixel in picture.pixels { pixel != bare.pixels[at] and not (17 <= at % 40 < 23) }
+}
+
+test "the collar where a well enters rock in plain sight is wide, however its row is rounded" (
+  bearing: Bearing,
+) {
+  z = each(0.0, 0.004, -0.004, 0.0049, 0.00449)
+  slope = "triangle rock -90 -90 {z - 27.0}  90 -90 {z + 27.0}  0 90 {z}"
+  expect has_wide_collar(slope, each(z, 1.0), 0.0001, bearing)
+}
+
+test "a top that's a hair under rock gets a wide collar only if its real one sticks out" {
+  expect has_wide_collar(flat("rock", 0.004), 0.0, 0.01, 155)
+  expect not has_wide_collar(flat("rock", 0.004), 0.0, 0.007, 155)
+}
+
+test "a buried crossing's collar isn't widened, though its row has the rock's own height" {
+  (rock, clay) = each((0.004, 0.002), (0.0, -0.001), (-0.002, -0.004))
+  text = "{quarry}\n{flat("rock", rock)}\nwell w glass 0 0 5 -5 0.0001"
+  expect drawn("{text}\n{flat("clay", clay)}", 155, 30, well_width: 8)
+    == drawn(text, 155, 30, well_width: 8)
+}
+
+test "a hidden stretch looks as it did, and is one body with the widened rest" (
+  bearing: Bearing,
+  slant: Slant,
+) {
+  // A hair of rock hides the center line below the origin, or above it, and covers no pixel.
+  viewer = Survey.of_cube(40, bearing, slant, 1.0).viewer()
+  (near, aside) = (viewer.back.scale(30.0), viewer.right.scale(0.01))
+  far_end = vec3(0.0, 0.0, each(-200.0, 200.0))
+  hair = triangle_line("rock", [near - aside, near + aside, near + far_end])
+  text = "{quarry}\n{hair}\nwell w glass 0 0 150 -150 {each(1.2, 2.7, 4.2) * viewer.pixel_side}"
+
+  (real, widened) = (drawn(text, bearing, slant), drawn(text, bearing, slant, well_width: 10))
+  for at, pixel in widened.pixels {
+    (x, y) = (at % 40, if far_end.z < 0.0 { at / 40 } else { 39 - at / 40 })
+    if y < 20 { expect pixel.layers == 2 * Int(15 <= x < 25) }
+    if y >= 25 { expect pixel == real.pixels[at] }
+
+    // Beside the rock, a line of sight can leave one stretch by the step and then enter the other.
+    passes_step = slant != 0 and 20 <= y < 25 and real.pixels[at].layers == 2
+    expect pixel.layers == 0 or pixel.layers == 2 or (pixel.layers == 4 and passes_step)
+  }
+}
+
+test "a wide well that's partly hidden is left alone, though another is widened" (slant: Slant) {
+  text = """
+    {quarry}
+    triangle rock -9 -4 0  9 -4 0  9 -4 1
+    well stout glass 0 0 9 -9 3
+    well out_of_view glass 99 0 9 -9 0.001
+    """
+
+  expect drawn(text, 180, slant, well_width: 6) == drawn(text, 180, slant)
+}
+
+test "a corner of rock that just touches the center line leaves a column whole" {
+  text = "{quarry}\ntriangle rock 0 -9 9  9 -9 12  9 -9 6\nwell w glass 0 0 7 -7 0.001"
+  expect row_widths(drawn(text, 180, 45, well_width: 10)).max() == 10
 }
 
 // A true cylinder, in the viewer's space. Shading and black glass leave a hue's channels lit.

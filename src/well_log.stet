@@ -1,4 +1,5 @@
 // What each well passes through.
+import vectors { is_finite }
 import ./plumb { Hundredths, Plumb, Spot, to_hundredths, to_thousandths }
 import ./scene { Face, Material, MaterialId, Scene, Well }
 
@@ -7,8 +8,11 @@ pub data Row { depth: Int, material: MaterialId }
 
 pub Row is Ordered
 
-// The rows run on past the bottom.
-pub data WellLog { well: Well, rows: List<Row> }
+// Where one triangle is crossed, before that's rounded to its row.
+pub data Crossing { row: Row, height: F64 }
+
+// The rows run on past the bottom. The crossings are in no order.
+pub data WellLog { well: Well, rows: List<Row>, crossings: List<Crossing> = [] }
 
 fn center_line(well: Well) -> Plumb {
   Plumb { x: to_thousandths(well.x), y: to_thousandths(well.y) }
@@ -60,7 +64,7 @@ fn WellLog.tidied(self) -> WellLog {
 
   var rows = @rows.sorted()
   rows.dedup()
-  WellLog { well: @well, rows }
+  WellLog { ..self, rows }
 }
 
 // Its rows are in no order, and may repeat.
@@ -118,10 +122,24 @@ fn add_face(edit logs: [WellLog], lines: [Plumb], face: Face) {
     }
 
     if south <= lines[at].y <= north and lines[at].crossing(a, b, c) is some(height) {
-      depth = rounded(logs[at].well.top) - height
-      if depth >= 0 { logs[at].rows.push(Row { depth, material: face.material }) }
+      edit log = logs[at]
+      row = Row { depth: rounded(log.well.top) - height, material: face.material }
+      if row.depth < 0 { continue }
+
+      log.rows.push(row)
+      exact = plane_height(face, log.well) else (F64(height) / 100.0)
+      log.crossings.push(Crossing { row, height: exact })
     }
   }
+}
+
+// This goes by the numbers as they're written. It's none if the face is upright until they're
+// rounded.
+fn plane_height(face: Face, well: Well) -> F64? {
+  [a, b, c] = face.corners
+  normal = (b - a).cross(c - a)
+  height = a.z - (normal.x * (well.x - a.x) + normal.y * (well.y - a.y)) / normal.z
+  if is_finite(height) { height } else { none }
 }
 
 pub fn WellLog.height_at(self, depth: Int) -> Int { rounded(@well.top) - depth }
