@@ -526,3 +526,59 @@ test "a widened well shows only below the wall that it stands behind" with scena
     }
   })
 }
+
+const uncrowded = CommandResult {
+  stderr: "Most crowded: pixel (0, 0) has 0 layers. Tiles split: 0.\n",
+}
+
+// The runs of color down one column of pixels, by their strongest channel. Grays are left out.
+fn bands(view: [[u8; 3]], width: Int, x: Int) -> Text {
+  var found = List<Str>()
+  for at in x..view.size by width {
+    [red, green, blue] = view[at]
+    if red == green == blue { continue }
+    found.push(if green == blue { "cyan" } else if green > blue { "green" } else { "blue" })
+  }
+
+  found.dedup()
+  found.join(" ")
+}
+
+test "collars that overlap show as bands, in the order of the log" with scenarios {
+  text = """
+    frame -1000 -1000 -85 1000 1000 15
+    material casing #202020 100%
+    material land #00ff00 30%
+    material water_table #00ffff 30%
+    material seawater #0000ff 30%
+    triangle land -1000 -1000 3  1000 -1000 3  0 1000 3
+    triangle water_table -1000 -1000 0.05  1000 -1000 0.05  0 1000 0.05
+    triangle seawater -1000 -1000 -2  1000 -1000 -2  0 1000 -2
+    well school casing 0 0 12 -30 0.1
+    """
+
+  with_tool(() => {
+    expect run_command("draw - {outputs} --well-width 8 --elevation 0", input: text) == uncrowded
+    view = pixels_of("view.png", 1600)
+    for x in 792..808 { expect bands(view, 1600, x) == "green cyan blue" }
+  })
+}
+
+test "of two materials at one height, the first that's above 0% has the collar" with scenarios {
+  (opacity, tint) = each((20, "green"), (0, "blue"))
+  text = """
+    frame 0 0 -20 100 100 20
+    material a #80ff00 {opacity}%
+    material b #8100ff 20%
+    material casing #202020 100%
+    triangle a 0 0 0  100 0 0  50 100 0
+    triangle b 0 0 0  100 0 0  50 100 0
+    well school casing 50 30 12 -5 1.5
+    """
+
+  with_tool(() => {
+    expect run_command("draw - {outputs} --elevation 0", input: text) == uncrowded
+    view = pixels_of("view.png", 1600)
+    for x in 669..738 { expect bands(view, 1600, x) == tint }
+  })
+}
