@@ -160,6 +160,11 @@ fn collars(log: WellLog, hidden: Cover, scene: Scene, widening: Widening) -> Lis
       and any row in log.drilled() { part.marks(row, log, scene, widening) }
   }
 
+  // No two share a height, where they'd tie in depth and leave their colors to decide.
+  claim every later in 0..result.size, earlier in 0..later {
+    not result[later].shares_height_with(result[earlier].top, result[earlier].bottom)
+  }
+
   var in_sight = Set<Row>()
   for crossing in log.crossings {
     if is_in_sight(crossing, log, hidden, scene) { in_sight.add(crossing.row) }

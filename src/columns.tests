@@ -270,6 +270,10 @@ fn look(solids: [Solid], walls: [Corners], viewer: Viewer, ray: Vec3<F64>) -> (I
   (0, surfaces.size)
 }
 
+fn hue_of(tint: [u8; 3]) -> Int {
+  4 * Int(tint[0] > 0) + 2 * Int(tint[1] > 0) + Int(tint[2] > 0)
+}
+
 table Stuff | look: Str      | hue: Int {
   glass     | "#000000 10%"  | 0
   steel     | "#ffffff 100%" | 7
@@ -277,6 +281,11 @@ table Stuff | look: Str      | hue: Int {
   clay      | "#ff0000 30%"  | 4
   moss      | "#00ff00 100%" | 2
   water     | "#0000ff 1%"   | 1
+}
+
+// A crossing that's too small to see.
+fn speck(stuff: Stuff, x: F64, y: F64, z: F64) -> Text {
+  triangle_line(stuff.name, [vec3(x, y, z), vec3(x + 0.001, y, z), vec3(x, y + 0.001, z)])
 }
 
 // It's upright, so it's in no log. Its corners keep off the wells' lines, and it's never edge on.
@@ -348,20 +357,25 @@ test "wells look as they do when rays are cast at true cylinders" (seed: u32) {
       })
     }
 
-    // Each crossing is a speck that's too small to see.
+    var rows = List<(F64, Bool, Str, Int)>()
     for _ in 0..3 {
       (z, crossed) = (F64(rng.between(-9, 9)), Stuff.all[rng.between(2, 5)])
-      lines.push("triangle {crossed.name} {x} {y} {z}  {x + 0.001} {y} {z}  {x} {y + 0.001} {z}")
+      lines.push(speck(crossed, x, y, z))
       if casing != :air and crossed != :air and bottom <= z <= top {
-        radius = if is_behind(walls, viewer, vec3(x, y, z)) { surveyed } else { wide }
-        solids.push(Solid {
-          center: vec3(x, y, z * exaggeration),
-          radius: 2.0 * radius,
-          half_height: radius / 2.0,
-          hue: crossed.hue,
-          is_opaque: true,
-        })
+        rows.push((top - z, is_behind(walls, viewer, vec3(x, y, z)), crossed.name, crossed.hue))
       }
+    }
+
+    // A collar is just the part that reaches below the earlier ones.
+    var lowest = F64.infinity()
+    for (depth, is_hidden, _, hue) in rows.sorted() {
+      (z, radius) = ((top - depth) * exaggeration, if is_hidden { surveyed } else { wide })
+      (high, low) = (min(z + radius / 2.0, lowest), z - radius / 2.0)
+      if low >= high { continue }
+
+      lowest = low
+      (center, half_height) = (vec3(x, y, (high + low) / 2.0), (high - low) / 2.0)
+      solids.push(Solid { center, radius: 2.0 * radius, half_height, hue, is_opaque: true })
     }
   }
 
@@ -370,10 +384,53 @@ test "wells look as they do when rays are cast at true cylinders" (seed: u32) {
   var settled = 0
   for at, pixel in picture.pixels {
     expected = look(solids, walls, viewer, viewer.rays[at]) else continue
-    [red, green, blue] = pixel.color
-    expect (4 * Int(red > 0) + 2 * Int(green > 0) + Int(blue > 0), Int(pixel.layers)) == expected
+    expect (hue_of(pixel.color), Int(pixel.layers)) == expected
     settled += 1
   }
 
   expect settled > 1000
+}
+
+// The hue of the first collar that holds the place where a ray meets any of them.
+fn first_met(collars: [Solid], viewer: Viewer, ray: Vec3<F64>, margin: F64) -> Int {
+  met = collars.filter_map(solid => {
+    solid.passage(viewer, ray, margin * viewer.pixel_side).map(depths => (depths.0, solid.hue))
+  })
+
+  met.min_by(entry => entry.0).map(entry => entry.1) else 0
+}
+
+test "wherever collars overlap, the earliest in the log shows, from any side" (seed: u32) {
+  var rng = random.new(seed)
+  (bearing, elevation) = (rng.between(0, 360), rng.between(1, 89) * (2 * rng.below(2) - 1))
+
+  // When heights are squashed, rows that are a hundredth apart are less than a step of depth apart.
+  (exaggeration, spread) = each((1.0, 400), (1.0, 2), (0.02, 2))
+  viewer = Survey.of_cube(40, bearing, elevation, exaggeration).viewer()
+  radius = 8.0 * viewer.pixel_side
+  rows = List.filled_by(5, _ => {
+    (F64(rng.between(-spread, spread)) / 100.0, Stuff.all[rng.between(1, 5)])
+  })
+
+  var lines = Stuff.all.map(stuff => "material {stuff.name} {stuff.look}"), stack = List<Solid>()
+  lines.push("well w glass 0 0 4 -4 {[radius, 0.001][rng.below(2)]}")
+  for (z, stuff) in rows.sorted_by(row => (-row.0, row.1.name)) {
+    lines.push(speck(stuff, 0.0, 0.0, z))
+    if stuff == :air { continue }
+
+    (center, half_height) = (vec3(0.0, 0.0, z * exaggeration), radius / 2.0)
+    stack.push(Solid { center, radius: 2.0 * radius, half_height, hue: stuff.hue, is_opaque: true })
+  }
+
+  // An opaque speck could hide the next crossing.
+  text = "{cube}\nexaggerate {exaggeration}\n{lines.join("\n").replace("100%", "99%")}"
+  var settled = 0
+  for at, pixel in drawn(text, bearing, elevation, well_width: 16).pixels {
+    hue = first_met(stack, viewer, viewer.rays[at], 0.002)
+    if hue != first_met(stack, viewer, viewer.rays[at], -0.07) { continue }
+    expect hue_of(pixel.color) == hue
+    settled += 1
+  }
+
+  expect settled > 1400
 }
