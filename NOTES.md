@@ -1,7 +1,7 @@
 # Notes
 
 ## Open questions
-None.
+- Two crossings can round to one height with only one of them buried, such as clay that's 3 mm under rock. By the log's order, the clay's thin collar would cut off all that shows of the rock's widened one, which should be seen. I put the widened one first there. Is that right?
 
 ## Rules that must always hold
 1. Reordering a scene's lines changes no log and no pixel, in the view, its labels or the map.
@@ -33,7 +33,7 @@ None.
 - An output that would overwrite the scene or the other output is refused, even if the scene is redirected to standard input.
 - A line on standard error gives the most crowded pixel, counted from (0, 0) at the top left, and the number of splits.
 - A log rounds numbers with more than three decimals to the nearest thousandth. The refusals and the column go by the numbers as they're written.
-- A collar is centered at its row's rounded height. It's a surface of its own, so it shows wherever it sticks out of opaque rock, even if the triangle that it marks is buried.
+- A collar is centered at its row's rounded height, before an earlier one cuts its top. It's a surface of its own, so it shows wherever it sticks out of opaque rock, even if the triangle that it marks is buried.
 - A column or a collar has flat sides, enough of them to be within 1/16 of a pixel of round.
 - A well is already wide enough for `--well-width` if its true circle is, to within a millionth of a pixel. It keeps its flat sides, so it may look up to 1/8 of a pixel narrower. A widened well is the full width from every bearing.
 - Whether a collar is widened goes by its crossing's own height, to within half a thousandth, and not by its row's. If that crossing is beyond both the column and its real collar, the nearest place on them is judged instead.

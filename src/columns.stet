@@ -52,7 +52,7 @@ pub fn of_well(log: WellLog, hidden: Cover, scene: Scene, widening: Widening) ->
   claim every part in result { part.is_part_of(log.well, widening) }
 
   if not is_drawn(log.well, scene) { return [] }
-  column(log.well, hidden, scene, widening) + collars(log, hidden, scene, widening)
+  column(log.well, hidden, scene, widening) + stacked(collars(log, hidden, scene, widening))
 }
 
 // It's on the well's center line, and isn't widened if the well is wide enough.
@@ -154,30 +154,83 @@ spec fn Cylinder.marks(self, row: Row, log: WellLog, scene: Scene, widening: Wid
     and identical(@bottom, height - reach)
 }
 
+// They're whole, so they may overlap.
 fn collars(log: WellLog, hidden: Cover, scene: Scene, widening: Widening) -> List<Cylinder> {
   claim every part in result {
     part.is_part_of(log.well, widening)
       and any row in log.drilled() { part.marks(row, log, scene, widening) }
   }
 
+  seen = log.crossings.filter(crossing => is_in_sight(crossing, log, hidden, scene))
+  widened = if widening.applies_to(log.well) { Set.of(seen.map(at => at.row)) } else { Set<Row>() }
+  shown = log.drilled().filter(row => scene.materials[row.material].is_shown())
+
+  // At one height, a buried collar goes last, or it would cut off all that shows of one in sight.
+  rows = shown.sorted_by(row => (row.depth, not widened.has(row)))
+  whole = rows.map(row => collar(row, widened.has(row), log, scene, widening))
+  prove every at, part in whole {
+    part.marks(rows[at], log, scene, widening) and log.drilled().has(rows[at])
+  }
+
+  whole
+}
+
+spec fn Cylinder.is_cut_from(self, whole: Cylinder) -> Bool {
+  (identical(@top, whole.top) or @top < whole.top)
+    and identical(self, Cylinder { ..whole, top: @top, top_end: @top_end, bottom_end: @bottom_end })
+}
+
+spec fn run_down(stack: [Cylinder]) -> Bool {
+  every later in 0..stack.size, earlier in 0..later {
+    stack[later].bottom < stack[earlier].bottom and not (stack[later].top > stack[earlier].bottom)
+  }
+}
+
+// Keeps the part of each collar that reaches below the earlier ones.
+fn stacked(wholes: [Cylinder]) -> List<Cylinder> {
   // No two share a height, where they'd tie in depth and leave their colors to decide.
   claim every later in 0..result.size, earlier in 0..later {
     not result[later].shares_height_with(result[earlier].top, result[earlier].bottom)
   }
 
-  var in_sight = Set<Row>()
-  for crossing in log.crossings {
-    if is_in_sight(crossing, log, hidden, scene) { in_sight.add(crossing.row) }
+  claim every part in result {
+    any whole in wholes { part.is_cut_from(whole) }
   }
 
-  rows = log.drilled().filter(row => scene.materials[row.material].is_shown())
-  rows.map(row => collar(row, in_sight.has(row), log, scene, widening))
+  var found = List<Cylinder>()
+  for uncut in wholes {
+    invariant run_down(found)
+    invariant every part in found {
+      any whole in wholes { part.is_cut_from(whole) }
+    }
+
+    var next = uncut
+    if edit found.last() is some(last) {
+      if not (next.bottom < last.bottom) { continue }
+      if next.top > last.bottom { next.hang_from(edit last) }
+    }
+
+    prove next.is_cut_from(uncut)
+    found.push(next)
+  }
+
+  found
 }
 
-fn collar(row: Row, is_seen: Bool, log: WellLog, scene: Scene, widening: Widening) -> Cylinder {
-  claim result.is_part_of(log.well, widening) and result.marks(row, log, scene, widening)
+// Cuts a collar down to the part that's below another.
+fn Cylinder.hang_from(edit self, edit above: Cylinder) {
+  // If little is left, their two bottoms could tie in depth, so they're made one body.
+  if @is_widened == above.is_widened and above.bottom < (@top + @bottom) / 2.0 {
+    above.bottom_end = :open
+    @top_end = :open
+  }
 
-  is_widened = is_seen and widening.applies_to(log.well)
+  @top = above.bottom
+}
+
+fn collar(row: Row, is_widened: Bool, log: WellLog, scene: Scene, widening: Widening) -> Cylinder {
+  claim result.marks(row, log, scene, widening)
+
   radius = if is_widened { widening.shown_radius(log.well) } else { log.well.radius }
   Cylinder {
     x: log.well.x,

@@ -391,13 +391,15 @@ test "wells look as they do when rays are cast at true cylinders" (seed: u32) {
   expect settled > 1000
 }
 
-// The hue of the first collar that holds the place where a ray meets any of them.
-fn first_met(collars: [Solid], viewer: Viewer, ray: Vec3<F64>, margin: F64) -> Int {
-  met = collars.filter_map(solid => {
-    solid.passage(viewer, ray, margin * viewer.pixel_side).map(depths => (depths.0, solid.hue))
-  })
+// The first collar that holds the place where a ray meets any of them.
+fn first_met(stack: [Solid], viewer: Viewer, ray: Vec3<F64>, margin: F64) -> Int? {
+  var met = List<(F64, Int)>()
+  for at, solid in stack {
+    (enter, _) = solid.passage(viewer, ray, margin * viewer.pixel_side) else continue
+    met.push((enter, at))
+  }
 
-  met.min_by(entry => entry.0).map(entry => entry.1) else 0
+  met.min().map(first => first.1)
 }
 
 test "wherever collars overlap, the earliest in the log shows, from any side" (seed: u32) {
@@ -426,9 +428,9 @@ test "wherever collars overlap, the earliest in the log shows, from any side" (s
   text = "{cube}\nexaggerate {exaggeration}\n{lines.join("\n").replace("100%", "99%")}"
   var settled = 0
   for at, pixel in drawn(text, bearing, elevation, well_width: 16).pixels {
-    hue = first_met(stack, viewer, viewer.rays[at], 0.002)
-    if hue != first_met(stack, viewer, viewer.rays[at], -0.07) { continue }
-    expect hue_of(pixel.color) == hue
+    met = first_met(stack, viewer, viewer.rays[at], 0.002)
+    if met != first_met(stack, viewer, viewer.rays[at], -0.07) { continue }
+    expect hue_of(pixel.color) == if met is some(first) { stack[first].hue } else { 0 }
     settled += 1
   }
 
