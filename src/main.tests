@@ -582,3 +582,29 @@ test "of two materials at one height, the first that's above 0% has the collar" 
     for x in 669..738 { expect bands(view, 1600, x) == tint }
   })
 }
+
+test "labels leave wide tops whole, a well's own and another's" with scenarios {
+  (wells, width, least) = each(
+    ("well school red 500 500 0 -90 0.1\nwell hotel green 500 547 0 -90 0.1", 40, 2490),
+    ("well school red 500 990 0 -90 0.1", 80, 5000),
+  )
+
+  text = """
+    frame 0 0 -100 1000 1000 0
+    material red #ff0000 100%
+    material green #00ff00 100%
+    {wells}
+    """
+
+  with_tool(() => {
+    command = "draw - {outputs} --well-width {width} --bearing 180 --elevation 90"
+    expect run_command(command, input: text) == uncrowded
+    plain = pixels_of("view.png", 1600)
+    expect plain.count(pixel => pixel != label_reader.white) >= least
+
+    expect run_command("{command} --labels", input: text) == uncrowded
+    for at, pixel in pixels_of("view.png", 1600) {
+      if plain[at] != label_reader.white { expect pixel == plain[at] }
+    }
+  })
+}
