@@ -1,4 +1,6 @@
+import random
 import vectors { vec3 }
+import ./camera { Viewpoint }
 import ./fragment
 import ./label_reader
 import ./render { Pixel, Side }
@@ -86,4 +88,51 @@ test "every label can be read whole or is reported, and nothing that the map sho
   }
 
   expect picture.splits == 7 and picture.pixels.all(pixel => pixel.layers == 3 and pixel.is_on_cut)
+}
+
+// Wells that are all shown `width` pixels wide, and their names on a blank picture.
+data Field { picture: Picture, dot: Int, width: Int, heads: List<Wellhead> }
+
+// They stand within `spread` of one place, in a frame that's 100 across.
+fn Field.new(seed: u32, side: Side, count: Int, width: Int, spread: F64) -> Field {
+  var rng = random.new(seed), text = "frame 0 0 0 100 100 100\nmaterial steel #808080 100%"
+  middle = vec3(rng.float(), rng.float(), rng.float()).scale(100.0 - spread)
+  for at in 0..count {
+    top = middle + vec3(rng.float(), rng.float(), rng.float() * F64(seed % 2)).scale(spread)
+    text.add("\nwell w{at}. steel {top.x} {top.y} {top.z} -1 0.001")
+  }
+
+  elevation = F64(rng.between(-30, 120).clamp(0, 90))
+  from = Viewpoint { bearing: F64(rng.below(360)), elevation }
+  bounds = Rect { left: 0, top: 0, right: side, bottom: side }
+  heads = camera.tops_in_sight(scene.parse(text), from, bounds, width)
+
+  var picture = blank(side, side)
+  left_out = add(edit picture, [], heads)
+  named = heads.filter(head => not left_out.has(:well(head.name)))
+  Field { picture, dot: side.ceil_div(600), width, heads: named }
+}
+
+fn Field.plate_of(self, head: Wellhead) -> Rect {
+  [(x, y)] = places_of(@picture, head.name.utf8_lossy(), @dot) else panic("it's written once")
+  (left, top) = (x - 2 * @dot, y - 2 * @dot)
+  Rect { left, top, right: left + (6 * head.name.size + 3) * @dot, bottom: top + 13 * @dot }
+}
+
+// Whether a place is on a top that has been made `factor` times as large.
+fn Field.is_on_top(self, head: Wellhead, x: F64, y: F64, factor: F64 = 1.0) -> Bool {
+  across = (x - head.center.x) / (factor * F64(@width) / 2.0)
+  down = (y - head.center.y) / max(factor * head.rise, 0.5)
+  across * across + down * down <= 1.0
+}
+
+test "in a picture with room to spare, no name covers any of a top" (seed: u32) {
+  side = if seed % 5 == 0 { 601 } else { 200 }
+  field = Field(seed, side, count: 3, width: 1 + Int(seed / 5) % (side / 4), spread: 25.0)
+  expect field.heads.size == 3
+  for plate in field.heads.map(head => field.plate_of(head)) {
+    expect every head in field.heads, x in plate.left..plate.right, y in plate.top..plate.bottom {
+      not field.is_on_top(head, F64(x) + 0.5, F64(y) + 0.5)
+    }
+  }
 }
