@@ -41,8 +41,9 @@
 - The sample's intakes are open tubes of triangles, so they're in no log, and can't be seen from straight above.
 - A well's top that lies on an opaque triangle, to within 1/1024 of a pixel, isn't behind it. Columns and collars never hide a name.
 - The key is one column. A material whose row would pass the picture's right or bottom edge is left out.
-- Names keep off the tops of other named wells, so a name moves if it would cover one. It only covers one if there's no other room. Where two names want one place, the well that's higher in the picture keeps it, and then the first in byte order.
+- Names are placed in three rounds: off every top in sight, then off the tops of the wells named so far, and last over any top. Where two names want one place, the well that's higher in the picture keeps it, and then the first in byte order.
 - A name keeps about a letter's width from the key, and from its own well if it has moved, so that its line shows. It's left out only if no such place remains among the names already placed.
+- A line stops at the rim of its well's top. If that overlaps another named top, it runs on to the center, to show which is meant.
 - A line to a well is straight, and passes under the key and any name in its way. A well whose top is under the key is still named.
 - What's left out is named before the summary line, one to a line: materials and then wells, each in byte order. A well whose top is hidden or outside the picture isn't mentioned.
 - A swatch shows its material's own color, opaque and unshaded.

@@ -236,6 +236,7 @@ pub fn tops_in_sight(
   heads = scene.wells.filter(well => columns.is_drawn(well, scene)).map(well => Wellhead {
     name: well.name,
     center: camera.project(vec3(well.x, well.y, well.top)),
+    radius: widening.shown_radius(well) * camera.scale,
     rise: widening.shown_radius(well) * camera.scale * from.elevation.to_radians().sin().abs(),
   })
 

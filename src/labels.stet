@@ -5,7 +5,8 @@ import ./key { Key }
 import ./rect { Rect }
 import ./render { Picture }
 import ./scene { Material, Name }
-import ./tags { Request, Tag }
+import ./tags { Request, Site, Tag }
+import ./tops { Top, pixel_center, to_pixel }
 import ./wellheads { Wellhead }
 
 pub type LeftOut = material(Name) | well(Name)
@@ -43,7 +44,7 @@ pub fn add(edit picture: Picture, materials: [Material], heads: [Wellhead]) -> L
   names = tags.lay_out(heads.map(head => request_for(head, dot)), page, legend.plate)
 
   pen = Pen { dot }
-  pen.draw_lines(edit picture, names.tags.filter(tag => tag.is_moved), heads)
+  pen.draw_lines(edit picture, names.tags)
   pen.draw_key(edit picture, legend)
   for tag in names.tags { pen.draw_tag(edit picture, tag) }
 
@@ -52,16 +53,8 @@ pub fn add(edit picture: Picture, materials: [Material], heads: [Wellhead]) -> L
 }
 
 fn request_for(head: Wellhead, dot: Int) -> Request {
-  (left, top) = (to_pixel(head.center.x) / dot, to_pixel(head.center.y) / dot)
-  Request {
-    name: head.name,
-    head: Rect { left, top, right: left + 1, bottom: top + 1 },
-    rim: to_pixel(head.center.y - head.rise).floor_div(dot),
-  }
-}
-
-fn to_pixel(place: F64) -> Int {
-  place.floor().to_int() else panic("a drawn well is in reach")
+  top = Top { center: head.center.xy(), radius: head.radius, rise: head.rise }
+  Request { name: head.name, site: Site(top, dot) }
 }
 
 // It draws what was laid out in dots, each of which is `dot` pixels square.
@@ -70,15 +63,19 @@ type Pen { dot: Int }
 // How many pixels thick a line is.
 fn Pen.stroke(self) -> Int { @dot.ceil_div(3) }
 
-// Each line is black with white edges.
-fn Pen.draw_lines(self, edit picture: Picture, moved: [Tag], heads: [Wellhead]) {
-  centers = Map.of(heads, head => (copy head.name, head.center))
+// Each line is black with white edges. It stops at its well's rim, unless it would be unclear which
+// of two tops that belongs to.
+fn Pen.draw_lines(self, edit picture: Picture, placed: [Tag]) {
   for (thickness, tint) in [(3 * @stroke(), paper), (@stroke(), ink)] {
-    for tag in moved {
-      center = centers.get(tag.name) else panic("each tag is for one of the heads")
-      (x, y) = tags.line_start(tag.plate, tag.head)
+    for tag in placed {
+      if not tag.is_moved { continue }
+
+      top = tag.site.top
+      is_shared = placed.any(other => other.site.top.overlaps(top) and other.name != tag.name)
+      (x, y) = tags.line_start(tag.plate, tag.site.head)
       from = (x * @dot + @dot / 2, y * @dot + @dot / 2)
-      draw_line(edit picture, from, (to_pixel(center.x), to_pixel(center.y)), thickness, tint)
+      to = (to_pixel(top.center.x), to_pixel(top.center.y))
+      draw_line(edit picture, from, to, thickness, tint, if is_shared { none } else { top })
     }
   }
 }
@@ -112,16 +109,30 @@ fn Pen.write(self, edit picture: Picture, letters: [Letter], left: Int, top: Int
 }
 
 // Stamps squares that overlap. A line may run along the picture's edge, which cuts them off.
-fn draw_line(edit picture: Picture, from: (Int, Int), to: (Int, Int), thickness: Int, tint: Rgb) {
+fn draw_line(
+  edit picture: Picture,
+  from: (Int, Int),
+  to: (Int, Int),
+  thickness: Int,
+  tint: Rgb,
+  stop_at: Top?,
+) {
   (run, drop) = (to.0 - from.0, to.1 - from.1)
   steps = max(run.abs(), drop.abs()) / thickness.ceil_div(6) + 1
   for step in 0..=steps {
-    left = from.0 + run * step / steps - thickness / 2
-    top = from.1 + drop * step / steps - thickness / 2
-    (right, bottom) = (min(left + thickness, picture.width), min(top + thickness, picture.height))
-    fill(edit picture, max(left, 0), max(top, 0), right, bottom, tint)
+    (column, row) = (from.0 + run * step / steps, from.1 + drop * step / steps)
+    (left, top) = (column - thickness / 2, row - thickness / 2)
+    for y in max(top, 0)..min(top + thickness, picture.height) {
+      for x in max(left, 0)..min(left + thickness, picture.width) {
+        if not is_on(stop_at, x, y) { fill(edit picture, x, y, x + 1, y + 1, tint) }
+      }
+    }
+
+    if is_on(stop_at, column, row) { break }
   }
 }
+
+fn is_on(top: Top?, x: Int, y: Int) -> Bool { top is some(shown) and shown.has(pixel_center(x, y)) }
 
 fn fill(edit picture: Picture, left: Int, top: Int, right: Int, bottom: Int, tint: Rgb) {
   for y in top..bottom {

@@ -30,8 +30,8 @@ test "the key grows with the picture's shorter side, and changes nothing outside
   }
 }
 
-fn head_at(name: Str, x: Int, y: Int) -> Wellhead {
-  Wellhead { name: name.bytes, center: vec3(F64(x) + 0.5, F64(y) + 0.5, 0.0), rise: 4.0 }
+fn head_at(name: Str, x: Int, y: Int, radius: F64 = 4.0) -> Wellhead {
+  Wellhead { name: name.bytes, center: vec3(F64(x) + 0.5, F64(y) + 0.5, 0.0), radius, rise: radius }
 }
 
 test "a name at home has no line, and changes nothing outside its plate" {
@@ -59,10 +59,15 @@ fn ink_from(picture: Picture, start: (Int, Int)) -> Set<(Int, Int)> {
 test "an unbroken line leads from a top at the picture's very edge to its name" {
   (side, dot) = each((60, 1), (601, 2))
   (x, y) = each((0, 0), (side / 2, 0), (side - 1, side / 2), (0, side - 1), (side - 1, side - 1))
+  radius = each(0.4, 4.0, 12.0)
   var picture = blank(side, side)
-  expect add(edit picture, [], [head_at("mill", x, y)]).is_empty()
+  expect add(edit picture, [], [head_at("mill", x, y, radius)]).is_empty()
   [(left, top)] = places_of(picture, "mill", dot) else panic("it's written once")
-  expect ink_from(picture, (x, y)).has((left - 2 * dot, top - 2 * dot))
+
+  // It ends on a pixel that's next to the top.
+  inked = ink_from(picture, (left - 2 * dot, top - 2 * dot))
+  nearest = inked.map(at => F64((at.0 - x).pow(2) + (at.1 - y).pow(2)).sqrt()).min()
+  expect nearest is some(gap) and radius < gap < radius + 1.5
 }
 
 type SmallSide = Int where 1 <= it <= 120

@@ -3,12 +3,52 @@ import ./font
 import ./rect { Position, Rect }
 import ./room { Room }
 import ./scene { Name }
+import ./tops { Top }
 
-// `head` is the dot that has the center of the well's top, and `rim` is that top's highest row.
-pub data Request { name: Name, head: Rect, rim: Int }
+// How many pixels square a dot is.
+pub type Dot = Int where 1 <= it <= rect.max_side
 
-// A name that was moved needs a line to its head.
-pub data Tag { name: Name, head: Rect, plate: Rect, is_moved: Bool }
+// Where a well is. `head` is the dot that has the center of its top, and `rim` is that top's
+// highest row.
+pub data Site { top: Top, dot: Dot, head: Rect, rim: Int }
+
+pub fn Site.new(top: Top, dot: Dot) -> Site {
+  (x, y) = (dot_at(top.center.x, dot), dot_at(top.center.y, dot))
+  head = Rect { left: x, top: y, right: x + 1, bottom: y + 1 }
+  Site { top, dot, head, rim: dot_at(top.center.y - top.rise, dot) }
+}
+
+fn dot_at(pixels: F64, dot: Dot) -> Int { tops.to_pixel(pixels).floor_div(dot) }
+
+fn in_pixels(area: Rect, dot: Dot) -> Rect {
+  Rect { left, top, right, bottom } = area
+  Rect { left: left * dot, top: top * dot, right: right * dot, bottom: bottom * dot }
+}
+
+// The page's dots that have any of the top, a row at a time.
+fn Site.rows(self, page: Rect) -> List<Rect> {
+  var found = List<Rect>()
+  for top in max(@rim, 0)..min(dot_at(@top.center.y + @top.rise, @dot) + 1, page.bottom) {
+    radius = @top.radius_between(F64(top * @dot), F64((top + 1) * @dot))
+    left = max(dot_at(@top.center.x - radius, @dot), 0)
+    right = min(dot_at(@top.center.x + radius, @dot) + 1, page.right)
+    if left < right { found.push(Rect { left, top, right, bottom: top + 1 }) }
+  }
+
+  found
+}
+
+pub data Request { name: Name, site: Site }
+
+// A name that was moved needs a line to its well.
+pub data Tag { name: Name, site: Site, plate: Rect, is_moved: Bool }
+
+fn Tag.covers(self, top: Top, margin: Int = 0) -> Bool {
+  top.reaches(in_pixels(@plate, @site.dot), margin * @site.dot)
+}
+
+// The tops that names keep off. Each case is for the names that the one before had no room for.
+type Spared = every_top | named_tops | no_top
 
 pub data Layout { tags: List<Tag>, left_out: List<Request> }
 
@@ -25,7 +65,7 @@ fn plate_width(name: [u8]) -> Size { font.width(font.spell(name)) + 2 * padding 
 
 // The top left of a plate that's just above the well.
 fn Request.home(self, width: Size) -> (Int, Int) {
-  (@head.left - width / 2, @rim - head_clearance - plate_height)
+  (@site.head.left - width / 2, @site.rim - head_clearance - plate_height)
 }
 
 spec fn is_usable(plate: Rect, page: Rect, key: Rect?) -> Bool {
@@ -62,26 +102,30 @@ pub fn lay_out(requests: [Request], page: Rect, key: Rect?) -> Layout {
     result.count(name) == requests.count(request => request.name == name)
   }
 
-  var layout = Layout { tags: [], left_out: requests.sorted_by(request => request.head.top) }
-  layout.fill(page, key, spared: requests)
-  layout.fill(page, key, spared: [])
+  var layout = Layout { tags: [], left_out: requests.sorted_by(request => request.site.head.top) }
+  for spared in Spared.all { layout.fill(page, key, spared) }
   layout
 }
 
-// Places as many more names as fit without covering the heads that are spared.
-fn Layout.fill(edit self, page: Rect, key: Rect?, spared: [Request]) {
+// Places as many more names as fit without covering the tops that are spared.
+fn Layout.fill(edit self, page: Rect, key: Rect?, spared: Spared) {
   proved require are_apart(@tags, page, key)
   claim are_apart(@tags, page, key)
   claim every name: Name { @count(name) == (old self).count(name) }
 
-  var free = room_around(@tags, page, key, spared)
+  var free = room_around(@tags, page, key)
+  if spared == :every_top {
+    for request in @left_out {
+      for row in request.site.rows(page) { free.block(row, head_clearance) }
+    }
+  }
 
   // No name is moved until the others have had the chance to stay at home.
-  @place(edit free, is_moved: false)
-  @place(edit free, is_moved: true)
+  @place(edit free, spared, is_moved: false)
+  @place(edit free, spared, is_moved: true)
 }
 
-fn room_around(placed: [Tag], page: Rect, key: Rect?, spared: [Request]) -> Room {
+fn room_around(placed: [Tag], page: Rect, key: Rect?) -> Room {
   claim keeps_clear(result, placed, page, key)
 
   var free = Room(page.right, page.bottom, plate_height)
@@ -92,13 +136,11 @@ fn room_around(placed: [Tag], page: Rect, key: Rect?, spared: [Request]) -> Room
     free.block(tag.plate, plate_clearance)
   }
 
-  for request in spared { free.block(request.head, head_clearance) }
-
   free
 }
 
 // Gives each name that's still left out another try.
-fn Layout.place(edit self, edit free: Room, is_moved: Bool) {
+fn Layout.place(edit self, edit free: Room, spared: Spared, is_moved: Bool) {
   claim every page: Rect, key: Rect? {
     if are_apart(old @tags, page, key) and keeps_clear(old free, old @tags, page, key) {
       are_apart(@tags, page, key) and keeps_clear(free, @tags, page, key)
@@ -121,35 +163,57 @@ fn Layout.place(edit self, edit free: Room, is_moved: Bool) {
           + waiting[..done].count(tried => tried.name == name)
     }
 
-    found = if is_moved { request.elsewhere(free, @tags) } else { request.at_home(free) }
-    if found is some(plate) {
-      free.block(plate, plate_clearance)
-      @tags.push(Tag { name: request.name, head: request.head, plate, is_moved })
+    found = if is_moved {
+      request.elsewhere(free, @tags, spared)
+    } else {
+      request.at_home(free, @tags, spared)
+    }
+
+    if found is some(tag) {
+      free.block(tag.plate, plate_clearance)
+      @tags.push(tag)
     } else {
       @left_out.push(request)
     }
   }
 }
 
-fn Request.at_home(self, free: Room) -> Rect? {
-  claim if result is some(plate) { free.fits(plate) }
+fn Request.at_home(self, free: Room, placed: [Tag], spared: Spared) -> Tag? {
+  claim if result is some(tag) { free.fits(tag.plate) and tag.name == @name }
 
   width = plate_width(@name)
   (left, top) = @home(width)
   if not free.has(left, top, width) { return none }
-  Rect { left, top, right: left + width, bottom: top + free.plate_height }
+
+  plate = Rect { left, top, right: left + width, bottom: top + free.plate_height }
+  home = Tag { name: @name, site: @site, plate, is_moved: false }
+  if home.spares(placed, spared) { home } else { none }
 }
 
-fn Request.elsewhere(self, free: Room, placed: [Tag]) -> Rect? {
-  claim if result is some(plate) { free.fits(plate) }
+fn Request.elsewhere(self, free: Room, placed: [Tag], spared: Spared) -> Tag? {
+  claim if result is some(tag) { free.fits(tag.plate) and tag.name == @name }
 
-  width = plate_width(@name)
-  lefts = [@home(width).0, @head.right + shortest_line, @head.left - shortest_line - width]
-  plates = free.plates(width, lefts).filter(plate => distance(plate, @head) >= shortest_line)
-  if plates.is_empty() { return none }
+  (width, head) = (plate_width(@name), @site.head)
+  lefts = [@home(width).0, head.right + shortest_line, head.left - shortest_line - width]
+  choices = free.plates(width, lefts)
+    .map(plate => Tag { name: @name, site: @site, plate, is_moved: true })
+    .filter(choice => choice.has_room_for_line(spared) and choice.spares(placed, spared))
+  if choices.is_empty() { return none }
 
   neighbors = @neighbors(placed)
-  plates.min_by(plate => @cost(plate, neighbors))
+  choices.min_by(choice => @cost(choice.plate, neighbors))
+}
+
+fn Tag.has_room_for_line(self, spared: Spared) -> Bool {
+  distance(@plate, @site.head) >= shortest_line and match spared {
+    :every_top => not @covers(@site.top, shortest_line)
+    :named_tops => not @covers(@site.top)
+    :no_top => true
+  }
+}
+
+fn Tag.spares(self, placed: [Tag], spared: Spared) -> Bool {
+  spared == :no_top or not placed.any(other => @covers(other.site.top) or other.covers(@site.top))
 }
 
 // How many columns or rows lie between two rectangles, whichever is more.
@@ -168,7 +232,9 @@ fn Request.neighbors(self, placed: [Tag]) -> List<Tag> {
   var near = List<Tag>()
   for tag in placed {
     if near.size == max_neighbors { break }
-    if min(distance(tag.plate, @head), distance(tag.head, @head)) < detour { near.push(tag) }
+    if min(distance(tag.plate, @site.head), distance(tag.site.head, @site.head)) < detour {
+      near.push(tag)
+    }
   }
 
   near
@@ -178,10 +244,11 @@ fn Request.cost(self, plate: Rect, neighbors: [Tag]) -> Int {
   (left, top) = @home(plate.width())
   moved = ((plate.left - left).pow(2) + (plate.top - top).pow(2)).isqrt()
   tangles = neighbors.count(other => {
-    passes_under(plate, @head, other.plate) or passes_under(other.plate, other.head, plate)
+    passes_under(plate, @site.head, other.plate)
+      or passes_under(other.plate, other.site.head, plate)
   })
 
-  moved + detour * (2 * tangles + Int(plate.top > @head.top))
+  moved + detour * (2 * tangles + Int(plate.top > @site.head.top))
 }
 
 // A line starts at the plate's nearest dot to its head.

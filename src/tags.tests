@@ -1,11 +1,8 @@
 const sheet = Rect { left: 0, top: 0, right: 200, bottom: 100 }
 
 fn well_at(name: Str, x: Position, y: Position, rise: Int = 0) -> Request {
-  Request {
-    name: name.bytes,
-    head: Rect { left: x, top: y, right: x + 1, bottom: y + 1 },
-    rim: y - rise,
-  }
+  top = Top { center: tops.pixel_center(x, y), radius: F64(rise), rise: F64(rise) }
+  Request { name: name.bytes, site: Site(top, 1) }
 }
 
 fn Layout.moved(self) -> List<Text> {
@@ -28,7 +25,7 @@ test "the higher well keeps a place, and then the first, and the other's line go
   (y, moved) = each((49, "farm"), (50, "mill"))
   layout = lay_out([well_at("farm", 100, 50), well_at("mill", 100, y)], sheet, none)
   expect layout.moved() == [moved]
-  expect not passes_under(layout.tags[1].plate, layout.tags[1].head, layout.tags[0].plate)
+  expect not passes_under(layout.tags[1].plate, layout.tags[1].site.head, layout.tags[0].plate)
 }
 
 test "a name that moves doesn't take another's home" {
@@ -66,7 +63,9 @@ test "names are whole and clear, and one is left out only if it fits nowhere" (
 
   for at, tag in layout.tags {
     expect tag.plate.width() == 6 * tag.name.size + 3 and tag.plate.height() == 13
-    expect tag.plate.right <= 70 and tag.plate.bottom <= 50 and not tag.plate.overlaps(tag.head)
+    expect tag.plate.right <= 70
+      and tag.plate.bottom <= 50
+      and not tag.plate.overlaps(tag.site.head)
     expect not layout.tags[..at].any(other => other.plate.overlaps(tag.plate))
     expect not (key is some(plate) and plate.overlaps(tag.plate))
   }
@@ -76,7 +75,7 @@ test "names are whole and clear, and one is left out only if it fits nowhere" (
     for left in 0..=70 - width {
       for top in 0..=50 - 13 {
         plate = Rect { left, top, right: left + width, bottom: top + 13 }
-        expect distance(plate, request.head) < 5
+        expect distance(plate, request.site.head) < 5
           or (key is some(taken) and distance(plate, taken) < 5)
           or layout.tags.any(tag => distance(plate, tag.plate) < 1)
       }

@@ -4,8 +4,8 @@ import ./raster { Point }
 import ./rect { Rect }
 import ./scene { Name }
 
-// A well's top in the picture. Its rim reaches `rise` pixels above its center.
-pub data Wellhead { name: Name, center: Point, rise: F64 }
+// A well's top in the picture. Its rim reaches `radius` pixels to each side, and `rise` above.
+pub data Wellhead { name: Name, center: Point, radius: F64, rise: F64 }
 
 // Those whose centers are in the picture and behind no opaque outline, in byte order of name.
 pub fn in_sight(heads: [Wellhead], opaque: [[Point; 3]], picture: Rect) -> List<Wellhead> {
