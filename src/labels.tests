@@ -4,6 +4,7 @@ import ./camera { Viewpoint }
 import ./fragment
 import ./label_reader
 import ./render { Pixel, Side }
+import ./well_fields
 
 const backdrop = Pixel { color: [9, 99, 199], layers: 3, is_on_cut: true }
 
@@ -95,10 +96,20 @@ test "every label can be read whole or is reported, and nothing that the map sho
   expect picture.splits == 7 and picture.pixels.all(pixel => pixel.layers == 3 and pixel.is_on_cut)
 }
 
-// Wells that are all shown `width` pixels wide, and their names on a blank picture.
-data Field { picture: Picture, dot: Int, width: Int, heads: List<Wellhead> }
+// The names of a scene's wells on a blank picture, and the wells that got one.
+data Field { picture: Picture, dot: Int, heads: List<Wellhead> }
 
-// They stand within `spread` of one place, in a frame that's 100 across.
+fn Field.of(text: Str, from: Viewpoint, size: (Side, Side), well_width: Int) -> Field {
+  bounds = Rect { left: 0, top: 0, right: size.0, bottom: size.1 }
+  heads = camera.tops_in_sight(scene.parse(text), from, bounds, well_width)
+
+  var picture = blank(size.0, size.1)
+  left_out = add(edit picture, [], heads)
+  named = heads.filter(head => not left_out.has(:well(head.name)))
+  Field { picture, dot: min(size.0, size.1).ceil_div(600), heads: named }
+}
+
+// Its wells stand within `spread` of one place, in a frame that's 100 across.
 fn Field.new(seed: u32, side: Side, count: Int, width: Int, spread: F64) -> Field {
   var rng = random.new(seed), text = "frame 0 0 0 100 100 100\nmaterial steel #808080 100%"
   middle = vec3(rng.float(), rng.float(), rng.float()).scale(100.0 - spread)
@@ -108,25 +119,26 @@ fn Field.new(seed: u32, side: Side, count: Int, width: Int, spread: F64) -> Fiel
   }
 
   elevation = F64(rng.between(-30, 120).clamp(0, 90))
-  from = Viewpoint { bearing: F64(rng.below(360)), elevation }
-  bounds = Rect { left: 0, top: 0, right: side, bottom: side }
-  heads = camera.tops_in_sight(scene.parse(text), from, bounds, width)
-
-  var picture = blank(side, side)
-  left_out = add(edit picture, [], heads)
-  named = heads.filter(head => not left_out.has(:well(head.name)))
-  Field { picture, dot: side.ceil_div(600), width, heads: named }
+  Field.of(text, Viewpoint { bearing: F64(rng.below(360)), elevation }, (side, side), width)
 }
 
 fn Field.plate_of(self, head: Wellhead) -> Rect {
-  [(x, y)] = places_of(@picture, head.name.utf8_lossy(), @dot) else panic("it's written once")
-  (left, top) = (x - 2 * @dot, y - 2 * @dot)
-  Rect { left, top, right: left + (6 * head.name.size + 3) * @dot, bottom: top + 13 * @dot }
+  found = places_of(@picture, head.name.utf8_lossy(), @dot).map(((x, y)) => {
+    (left, top) = (x - 2 * @dot, y - 2 * @dot)
+    Rect { left, top, right: left + (6 * head.name.size + 3) * @dot, bottom: top + 13 * @dot }
+  })
+
+  // It may also be the start of a longer name, whose plate has no edge there.
+  [plate] = found.filter(area => {
+    @picture.pixels[(area.top + 1) * @picture.width + area.right - 1].color == label_reader.black
+  }) else panic("it's written once")
+
+  plate
 }
 
 // Whether a place is on a top that has been made `factor` times as large.
-fn Field.is_on_top(self, head: Wellhead, x: F64, y: F64, factor: F64 = 1.0) -> Bool {
-  across = (x - head.center.x) / (factor * F64(@width) / 2.0)
+fn is_on_top(head: Wellhead, x: F64, y: F64, factor: F64 = 1.0) -> Bool {
+  across = (x - head.center.x) / max(factor * head.radius, 0.5)
   down = (y - head.center.y) / max(factor * head.rise, 0.5)
   across * across + down * down <= 1.0
 }
@@ -137,7 +149,59 @@ test "in a picture with room to spare, no name covers any of a top" (seed: u32) 
   expect field.heads.size == 3
   for plate in field.heads.map(head => field.plate_of(head)) {
     expect every head in field.heads, x in plate.left..plate.right, y in plate.top..plate.bottom {
-      not field.is_on_top(head, F64(x) + 0.5, F64(y) + 0.5)
+      not is_on_top(head, F64(x) + 0.5, F64(y) + 0.5)
     }
   }
+}
+
+// The labeled pixels that can be reached from one, and those that are next to them.
+fn touched_from(picture: Picture, start: (Int, Int)) -> Set<(Int, Int)> {
+  var reached = Set<(Int, Int)>(), waiting: List<(Int, Int)> = [start]
+  while waiting.pop() is some((x, y)) {
+    if not (0 <= x < picture.width and 0 <= y < picture.height) or reached.has((x, y)) { continue }
+    reached.add((x, y))
+    if picture.pixels[y * picture.width + x] == backdrop { continue }
+    for step in 0..9 { waiting.push((x + step % 3 - 1, y + step / 3 - 1)) }
+  }
+
+  reached
+}
+
+fn is_within(area: Rect, x: Int, y: Int, margin: Int = 0) -> Bool {
+  area.left - margin <= x < area.right + margin and area.top - margin <= y < area.bottom + margin
+}
+
+// Follows each name's line, as a reader would. Those of tops that overlap may join, and are
+// skipped.
+fn Field.expect_no_tangle(self) {
+  plates = @heads.map(head => @plate_of(head))
+  for at, head in @heads {
+    overlaps = @heads.count(other => {
+      is_on_top(head, other.center.x, other.center.y, factor: 1.0 + other.radius / head.radius)
+    })
+
+    if overlaps > 1 { continue }
+    for (x, y) in touched_from(@picture, (plates[at].left, plates[at].top)) {
+      if is_within(plates[at], x, y, margin: 1) { continue }
+      for other_at, other in @heads {
+        if other_at == at { continue }
+        expect not is_within(plates[other_at], x, y)
+        expect not is_on_top(other, F64(x) + 0.5, F64(y) + 0.5)
+      }
+    }
+  }
+}
+
+test "five wells in a row are all named, and each line leads to just one" {
+  from = Viewpoint { bearing: 180.0, elevation: 0.0 }
+  field = Field.of(well_fields.five_in_a_row, from, each((1600, 1200), (800, 600)), 8)
+  expect field.heads.size == 5
+  field.expect_no_tangle()
+}
+
+test "no line in a field of wells passes under another's name" {
+  from = Viewpoint { bearing: 155.0, elevation: 15.0 }
+  field = Field.of(well_fields.scattered, from, (1600, 1200), 0)
+  expect field.heads.size >= 24
+  field.expect_no_tangle()
 }
