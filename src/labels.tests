@@ -205,3 +205,10 @@ test "no line in a field of wells passes under another's name" {
   expect field.heads.size >= 24
   field.expect_no_tangle()
 }
+
+test "however wells crowd, no line touches another's name, line or top" (seed: u32) {
+  (side, count) = (if seed % 5 == 0 { 601 } else { 160 }, 2 + Int(seed / 5) % 13)
+  field = Field(seed, side, count, width: Int(seed / 7) % 11, spread: F64(5 + seed % 37))
+  expect field.heads.size > 0
+  field.expect_no_tangle()
+}
