@@ -17,6 +17,7 @@
 11. Without `--well-width`, or where every well is already that wide, the pictures and messages are as they were before there was that option.
 12. Showing a well wider never moves it or its collars, and changes no log.
 13. A well that opaque triangles wholly hide at its real size, collars included, changes no pixel of the view or the map at any `--well-width`.
+14. No name's line touches another well's name, so none passes under one.
 
 ## Other rules
 - Scenes are plain text, with a line for each triangle or well.
@@ -41,10 +42,11 @@
 - The sample's intakes are open tubes of triangles, so they're in no log, and can't be seen from straight above.
 - A well's top that lies on an opaque triangle, to within 1/1024 of a pixel, isn't behind it. Columns and collars never hide a name.
 - The key is one column. A material whose row would pass the picture's right or bottom edge is left out.
-- Names are placed in three rounds: off every top in sight, then off the tops of the wells named so far, and last over any top. Where two names want one place, the well that's higher in the picture keeps it, and then the first in byte order.
-- A name keeps about a letter's width from the key, and from its own well if it has moved, so that its line shows. It's left out only if no such place remains among the names already placed.
+- Names are placed in three rounds: off every top in sight, then off the tops of the wells named so far, and last over any top. Where two names want one place, the well that's higher in the picture keeps it, and then the first in byte order. With up to 64 wells in sight, a few other orders are tried if a name is left out, and the one that names the most is used.
+- A name keeps about a letter's width from the key. If it has moved, it keeps that far from its own top too, or else from that top's center, so that its line shows. It's left out only if no such place remains near its well, among the names already placed.
 - A line stops at the rim of its well's top. If that overlaps another named top, it runs on to the center, to show which is meant.
-- A line to a well is straight, and passes under the key and any name in its way. A well whose top is under the key is still named.
+- A line to a well is straight, starts at its name's nearest point, and may pass under the key. A well whose top is under the key is still named, if there's a place near enough.
+- A line touches whatever is on its pixels or next to them, its white edges included. Two tops that are too small or flat to overlap count as overlapping if they're within half a pixel.
 - What's left out is named before the summary line, one to a line: materials and then wells, each in byte order. A well whose top is hidden or outside the picture isn't mentioned.
 - A swatch shows its material's own color, opaque and unshaded.
 - Lettering shows control characters, and bytes that aren't UTF-8, as `?` too. The log prints names as they're written.

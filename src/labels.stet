@@ -2,6 +2,7 @@
 import ./color { Rgb }
 import ./font { Letter }
 import ./key { Key }
+import ./leaders { Leader }
 import ./rect { Rect }
 import ./render { Picture }
 import ./scene { Material, Name }
@@ -60,22 +61,17 @@ fn request_for(head: Wellhead, dot: Int) -> Request {
 // It draws what was laid out in dots, each of which is `dot` pixels square.
 type Pen { dot: Int }
 
-// How many pixels thick a line is.
-fn Pen.stroke(self) -> Int { @dot.ceil_div(3) }
-
 // Each line is black with white edges. It stops at its well's rim, unless it would be unclear which
 // of two tops that belongs to.
 fn Pen.draw_lines(self, edit picture: Picture, placed: [Tag]) {
-  for (thickness, tint) in [(3 * @stroke(), paper), (@stroke(), ink)] {
+  for tint in [paper, ink] {
     for tag in placed {
-      if not tag.is_moved { continue }
+      edged = tag.line() else continue
+      line = if tint == ink { Leader { ..edged, thickness: tags.stroke(@dot) } } else { edged }
 
       top = tag.site.top
       is_shared = placed.any(other => other.site.top.overlaps(top) and other.name != tag.name)
-      (x, y) = tags.line_start(tag.plate, tag.site.head)
-      from = (x * @dot + @dot / 2, y * @dot + @dot / 2)
-      to = (to_pixel(top.center.x), to_pixel(top.center.y))
-      draw_line(edit picture, from, to, thickness, tint, if is_shared { none } else { top })
+      draw_line(edit picture, line, tint, if is_shared { none } else { top })
     }
   }
 }
@@ -95,7 +91,7 @@ fn Pen.draw_key(self, edit picture: Picture, legend: Key) {
 }
 
 fn Pen.draw_box(self, edit picture: Picture, area: Rect, inside: Rgb) {
-  for (inset, tint) in [(0, ink), (@stroke(), inside)] {
+  for (inset, tint) in [(0, ink), (tags.stroke(@dot), inside)] {
     (left, top) = (area.left * @dot + inset, area.top * @dot + inset)
     fill(edit picture, left, top, area.right * @dot - inset, area.bottom * @dot - inset, tint)
   }
@@ -108,19 +104,10 @@ fn Pen.write(self, edit picture: Picture, letters: [Letter], left: Int, top: Int
   }
 }
 
-// Stamps squares that overlap. A line may run along the picture's edge, which cuts them off.
-fn draw_line(
-  edit picture: Picture,
-  from: (Int, Int),
-  to: (Int, Int),
-  thickness: Int,
-  tint: Rgb,
-  stop_at: Top?,
-) {
-  (run, drop) = (to.0 - from.0, to.1 - from.1)
-  steps = max(run.abs(), drop.abs()) / thickness.ceil_div(6) + 1
-  for step in 0..=steps {
-    (column, row) = (from.0 + run * step / steps, from.1 + drop * step / steps)
+// A line may run along the picture's edge, which cuts it off.
+fn draw_line(edit picture: Picture, line: Leader, tint: Rgb, stop_at: Top?) {
+  thickness = line.thickness
+  for (column, row) in line.stamps() {
     (left, top) = (column - thickness / 2, row - thickness / 2)
     for y in max(top, 0)..min(top + thickness, picture.height) {
       for x in max(left, 0)..min(left + thickness, picture.width) {

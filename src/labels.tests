@@ -96,8 +96,8 @@ test "every label can be read whole or is reported, and nothing that the map sho
   expect picture.splits == 7 and picture.pixels.all(pixel => pixel.layers == 3 and pixel.is_on_cut)
 }
 
-// The names of a scene's wells on a blank picture, and the wells that got one.
-data Field { picture: Picture, dot: Int, heads: List<Wellhead> }
+// The names of a scene's wells on a blank picture, the wells that got one, and the rest.
+data Field { picture: Picture, dot: Int, heads: List<Wellhead>, unnamed: List<Wellhead> }
 
 fn Field.of(text: Str, from: Viewpoint, size: (Side, Side), well_width: Int) -> Field {
   bounds = Rect { left: 0, top: 0, right: size.0, bottom: size.1 }
@@ -106,7 +106,8 @@ fn Field.of(text: Str, from: Viewpoint, size: (Side, Side), well_width: Int) -> 
   var picture = blank(size.0, size.1)
   left_out = add(edit picture, [], heads)
   named = heads.filter(head => not left_out.has(:well(head.name)))
-  Field { picture, dot: min(size.0, size.1).ceil_div(600), heads: named }
+  unnamed = heads.filter(head => left_out.has(:well(head.name)))
+  Field { picture, dot: min(size.0, size.1).ceil_div(600), heads: named, unnamed }
 }
 
 // Its wells stand within `spread` of one place, in a frame that's 100 across.
@@ -146,7 +147,15 @@ fn is_on_top(head: Wellhead, x: F64, y: F64, factor: F64 = 1.0) -> Bool {
 test "in a picture with room to spare, no name covers any of a top" (seed: u32) {
   side = if seed % 5 == 0 { 601 } else { 200 }
   field = Field(seed, side, count: 3, width: 1 + Int(seed / 5) % (side / 4), spread: 25.0)
-  expect field.heads.size == 3
+
+  // A name is only left out if the end of any line to it would touch another top.
+  expect every head in field.unnamed {
+    field.heads.any(other => {
+      offset = (head.center - other.center).abs()
+      offset.x < other.radius + 3.0 and offset.y < other.rise + 3.0
+    })
+  }
+
   for plate in field.heads.map(head => field.plate_of(head)) {
     expect every head in field.heads, x in plate.left..plate.right, y in plate.top..plate.bottom {
       not is_on_top(head, F64(x) + 0.5, F64(y) + 0.5)

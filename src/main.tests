@@ -5,6 +5,7 @@ import ./label_reader
 import ./model
 import ./png_reader
 import ./survey { Survey }
+import ./well_fields
 
 // Seen from the south, seawater and clay fill the picture, with basalt between them on the left.
 const layered = """
@@ -606,5 +607,15 @@ test "labels leave wide tops whole, a well's own and another's" with scenarios {
     for at, pixel in pixels_of("view.png", 1600) {
       if plain[at] != label_reader.white { expect pixel == plain[at] }
     }
+  })
+}
+
+test "crowded wells are named, or else reported before the summary" with scenarios {
+  with_tool(() => {
+    command = "draw - {outputs} --labels"
+    from_side = "{command} --well-width 8 --bearing 180 --elevation 0"
+    expect run_command(from_side, input: well_fields.five_in_a_row) == uncrowded
+    expect run_command(command, input: well_fields.scattered)
+      == CommandResult { stderr: "No room for the name of well PW-6\n{uncrowded.stderr}" }
   })
 }

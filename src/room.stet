@@ -61,17 +61,15 @@ fn without(gaps: [Gap], left: Int, right: Int) -> List<Gap> {
   kept
 }
 
-// In each gap that's wide enough, the plates that start nearest to each of `lefts`.
-pub fn Room.plates(self, width: Size, lefts: [Int]) -> List<Rect> {
+// Every plate of this width that fits within an area.
+pub fn Room.plates(self, width: Size, area: Rect) -> List<Rect> {
   require width > 0
   claim every plate in result { @fits(plate) and plate.width() == width }
 
   var found = List<Rect>()
-  for top, gaps in @rows {
-    for gap in gaps {
-      if gap.right - gap.left < width { continue }
-      for wanted in lefts {
-        left = wanted.clamp(gap.left, gap.right - width)
+  for top in area.top..min(area.bottom - @plate_height + 1, @rows.size) {
+    for gap in @rows[top] {
+      for left in max(gap.left, area.left)..min(gap.right, area.right) - width + 1 {
         found.push(Rect { left, top, right: left + width, bottom: top + @plate_height })
       }
     }

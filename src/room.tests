@@ -22,7 +22,7 @@ test "there's room for just the plates that are on the page and clear of every o
   var room = Room(page.0, page.1, height)
   for obstacle in obstacles { room.block(obstacle.area(), obstacle.clearance - 1) }
 
-  offered = Set.of(room.plates(width, List.filled_by(20, left => left - 2)))
+  offered = Set.of(room.plates(width, Rect { left: 0, top: 0, right: 30, bottom: 30 }))
   for left in 0..18 {
     for top in 0..18 {
       plate = Rect { left, top, right: left + width, bottom: top + height }
@@ -36,8 +36,10 @@ test "there's room for just the plates that are on the page and clear of every o
   expect not room.has(-1, 0, width) and not room.has(0, -1, width)
 }
 
-test "a plate is offered on each side of an obstacle, as near as it can be" {
+test "plates are offered on each side of an obstacle, and only within the area" {
   var room = Room(100, 5, 5)
   room.block(Rect { left: 40, top: 4, right: 50, bottom: 9 }, 2)
-  expect room.plates(10, [42]).map(plate => Int(plate.left)) == [28, 52]
+  area = Rect { left: 27, top: 0, right: 63, bottom: 5 }
+  expect room.plates(10, area).map(plate => Int(plate.left)) == [27, 28, 52, 53]
+  expect room.plates(10, Rect { ..area, bottom: 4 }).is_empty()
 }

@@ -1,5 +1,7 @@
 // Finds a place for each well's name. Lengths are in the font's dots.
+import hint
 import ./font
+import ./leaders { Leader }
 import ./rect { Position, Rect }
 import ./room { Room }
 import ./scene { Name }
@@ -9,21 +11,18 @@ import ./tops { Top }
 pub type Dot = Int where 1 <= it <= rect.max_side
 
 // Where a well is. `head` is the dot that has the center of its top, and `rim` is that top's
-// highest row.
-pub data Site { top: Top, dot: Dot, head: Rect, rim: Int }
+// highest row. Every line to it ends in `tip`.
+pub data Site { top: Top, dot: Dot, head: Rect, rim: Int, tip: Leader }
 
 pub fn Site.new(top: Top, dot: Dot) -> Site {
   (x, y) = (dot_at(top.center.x, dot), dot_at(top.center.y, dot))
   head = Rect { left: x, top: y, right: x + 1, bottom: y + 1 }
-  Site { top, dot, head, rim: dot_at(top.center.y - top.rise, dot) }
+  center = (tops.to_pixel(top.center.x), tops.to_pixel(top.center.y))
+  tip = Leader { from: center, to: center, thickness: 3 * stroke(dot) }
+  Site { top, dot, head, rim: dot_at(top.center.y - top.rise, dot), tip }
 }
 
 fn dot_at(pixels: F64, dot: Dot) -> Int { tops.to_pixel(pixels).floor_div(dot) }
-
-fn in_pixels(area: Rect, dot: Dot) -> Rect {
-  Rect { left, top, right, bottom } = area
-  Rect { left: left * dot, top: top * dot, right: right * dot, bottom: bottom * dot }
-}
 
 // The page's dots that have any of the top, a row at a time.
 fn Site.rows(self, page: Rect) -> List<Rect> {
@@ -43,8 +42,36 @@ pub data Request { name: Name, site: Site }
 // A name that was moved needs a line to its well.
 pub data Tag { name: Name, site: Site, plate: Rect, is_moved: Bool }
 
-fn Tag.covers(self, top: Top, margin: Int = 0) -> Bool {
-  top.reaches(in_pixels(@plate, @site.dot), margin * @site.dot)
+// Its plate, in pixels.
+fn Tag.area(self) -> Rect {
+  Rect { left, top, right, bottom } = @plate
+  dot = @site.dot
+  Rect { left: left * dot, top: top * dot, right: right * dot, bottom: bottom * dot }
+}
+
+fn Tag.covers(self, top: Top, margin: Int = 0) -> Bool { top.reaches(@area(), margin * @site.dot) }
+
+// How many pixels thick a black line is.
+pub fn stroke(dot: Dot) -> Int { dot.ceil_div(3) }
+
+// It runs from the plate's nearest dot to the center of the top, and has a white edge on each side.
+pub fn Tag.line(self) -> Leader? {
+  if not @is_moved { return none }
+
+  x = @site.head.left.clamp(@plate.left, @plate.right - 1)
+  y = @site.head.top.clamp(@plate.top, @plate.bottom - 1)
+  Leader { ..@site.tip, from: (x * @site.dot + @site.dot / 2, y * @site.dot + @site.dot / 2) }
+}
+
+// Whether a line to this well would seem to belong to another's name.
+fn Site.is_confused(self, line: Leader, other: Tag) -> Bool {
+  if line.touches_area(other.area()) { return true }
+  if @top.overlaps(other.site.top) { return false }
+  line.touches_top(other.site.top) or (other.line() is some(second) and line.touches_line(second))
+}
+
+fn Tag.tangles(self, other: Tag) -> Bool {
+  @line() is some(line) and @site.is_confused(line, other)
 }
 
 // The tops that names keep off. Each case is for the names that the one before had no room for.
@@ -82,6 +109,13 @@ spec fn are_apart(placed: [Tag], page: Rect, key: Rect?) -> Bool {
   }
 }
 
+// No line touches another well's name, nor its line or top unless their tops overlap.
+spec fn are_untangled(placed: [Tag]) -> Bool {
+  every later in 0..placed.size, earlier in 0..later {
+    not placed[later].tangles(placed[earlier]) and not placed[earlier].tangles(placed[later])
+  }
+}
+
 spec fn keeps_clear(free: Room, placed: [Tag], page: Rect, key: Rect?) -> Bool {
   free.plate_height == plate_height and every plate: Rect {
     if free.fits(plate) {
@@ -95,22 +129,44 @@ spec fn Layout.count(self, name: Name) -> Int {
 }
 
 pub fn lay_out(requests: [Request], page: Rect, key: Rect?) -> Layout {
-  claim are_apart(result.tags, page, key)
+  claim are_apart(result.tags, page, key) and are_untangled(result.tags)
 
   // Each name is either placed or left out, once.
   claim every name: Name {
     result.count(name) == requests.count(request => request.name == name)
   }
 
-  var layout = Layout { tags: [], left_out: requests.sorted_by(request => request.site.head.top) }
+  var latest = in_order(requests.sorted_by(request => request.site.head.top), page, key)
+  var best = latest
+
+  // The first names can hem a well in, so those that were left out get a turn to go first.
+  for _ in 0..retries {
+    if best.left_out.is_empty() or requests.size > max_considered { break }
+    named = latest.tags.map(tag => Request { name: tag.name, site: tag.site })
+    latest = in_order(latest.left_out + named, page, key)
+    if latest.tags.size > best.tags.size { best = latest }
+  }
+
+  best
+}
+
+const retries = 6
+
+fn in_order(requests: [Request], page: Rect, key: Rect?) -> Layout {
+  claim are_apart(result.tags, page, key) and are_untangled(result.tags)
+  claim every name: Name {
+    result.count(name) == requests.count(request => request.name == name)
+  }
+
+  var layout = Layout { tags: [], left_out: requests }
   for spared in Spared.all { layout.fill(page, key, spared) }
   layout
 }
 
 // Places as many more names as fit without covering the tops that are spared.
 fn Layout.fill(edit self, page: Rect, key: Rect?, spared: Spared) {
-  proved require are_apart(@tags, page, key)
-  claim are_apart(@tags, page, key)
+  proved require are_apart(@tags, page, key) and are_untangled(@tags)
+  claim are_apart(@tags, page, key) and are_untangled(@tags)
   claim every name: Name { @count(name) == (old self).count(name) }
 
   var free = room_around(@tags, page, key)
@@ -133,14 +189,38 @@ fn room_around(placed: [Tag], page: Rect, key: Rect?) -> Room {
   for done, tag in placed {
     invariant keeps_clear(free, placed[..done], page, key)
 
-    free.block(tag.plate, plate_clearance)
+    tag.take_room(edit free)
   }
 
   free
 }
 
+fn Tag.take_room(self, edit free: Room) {
+  claim free.plate_height == old free.plate_height
+  claim every plate: Rect {
+    if free.fits(plate) { (old free).fits(plate) and not plate.overlaps(@plate) }
+  }
+
+  // A plate on its line would be refused anyway, but this saves trying it.
+  if @line() is some(line) {
+    var dots = line.stamps().map(((x, y)) => (x / @site.dot, y / @site.dot))
+    dots.dedup()
+    for (left, top) in dots {
+      invariant every plate: Rect {
+        if free.fits(plate) { (old free).fits(plate) }
+      }
+
+      free.block(Rect { left, top, right: left + 1, bottom: top + 1 }, 0)
+    }
+  }
+
+  free.block(@plate, plate_clearance)
+}
+
 // Gives each name that's still left out another try.
 fn Layout.place(edit self, edit free: Room, spared: Spared, is_moved: Bool) {
+  proved require are_untangled(@tags)
+  claim are_untangled(@tags)
   claim every page: Rect, key: Rect? {
     if are_apart(old @tags, page, key) and keeps_clear(old free, old @tags, page, key) {
       are_apart(@tags, page, key) and keeps_clear(free, @tags, page, key)
@@ -151,6 +231,7 @@ fn Layout.place(edit self, edit free: Room, spared: Spared, is_moved: Bool) {
 
   waiting = replace(edit @left_out, [])
   for done, request in waiting {
+    invariant are_untangled(@tags)
     invariant every page: Rect, key: Rect? {
       if are_apart(old @tags, page, key) and keeps_clear(old free, old @tags, page, key) {
         are_apart(@tags, page, key) and keeps_clear(free, @tags, page, key)
@@ -164,13 +245,13 @@ fn Layout.place(edit self, edit free: Room, spared: Spared, is_moved: Bool) {
     }
 
     found = if is_moved {
-      request.elsewhere(free, @tags, spared)
+      request.elsewhere(free, @tags, waiting[done + 1..].first_items(max_considered), spared)
     } else {
       request.at_home(free, @tags, spared)
     }
 
     if found is some(tag) {
-      free.block(tag.plate, plate_clearance)
+      tag.take_room(edit free)
       @tags.push(tag)
     } else {
       @left_out.push(request)
@@ -180,6 +261,9 @@ fn Layout.place(edit self, edit free: Room, spared: Spared, is_moved: Bool) {
 
 fn Request.at_home(self, free: Room, placed: [Tag], spared: Spared) -> Tag? {
   claim if result is some(tag) { free.fits(tag.plate) and tag.name == @name }
+  claim if result is some(tag) {
+    every other in placed { not tag.clashes(other, spared) }
+  }
 
   width = plate_width(@name)
   (left, top) = @home(width)
@@ -187,21 +271,77 @@ fn Request.at_home(self, free: Room, placed: [Tag], spared: Spared) -> Tag? {
 
   plate = Rect { left, top, right: left + width, bottom: top + free.plate_height }
   home = Tag { name: @name, site: @site, plate, is_moved: false }
-  if home.spares(placed, spared) { home } else { none }
+  if placed.any(other => home.clashes(other, spared)) { none } else { home }
 }
 
-fn Request.elsewhere(self, free: Room, placed: [Tag], spared: Spared) -> Tag? {
+// The best place that's near the well. `later` has the wells whose names will be moved next.
+fn Request.elsewhere(self, free: Room, placed: [Tag], later: [Request], spared: Spared) -> Tag? {
   claim if result is some(tag) { free.fits(tag.plate) and tag.name == @name }
+  claim if result is some(tag) {
+    every other in placed { not tag.clashes(other, spared) }
+  }
 
-  (width, head) = (plate_width(@name), @site.head)
-  lefts = [@home(width).0, head.right + shortest_line, head.left - shortest_line - width]
-  choices = free.plates(width, lefts)
-    .map(plate => Tag { name: @name, site: @site, plate, is_moved: true })
-    .filter(choice => choice.has_room_for_line(spared) and choice.spares(placed, spared))
-  if choices.is_empty() { return none }
+  // In a crowd, most wells are under a name or a line, and that saves a search.
+  if placed.any(other => @site.is_confused(@site.tip, other)) { return none }
 
-  neighbors = @neighbors(placed)
-  choices.min_by(choice => @cost(choice.plate, neighbors))
+  width = plate_width(@name)
+  area = @site.surroundings(width)
+  waiting = later.map(request => request.site).filter(site => site.head.overlaps(area))
+  all = waiting + placed.map(tag => tag.site).filter(site => site.head.overlaps(area))
+  var avoided = waiting.map(site => site.top)
+  avoided.retain(top => spared == :every_top and not top.overlaps(@site.top))
+
+  var best: Tag? = none, least = Int.max_value()
+  var blockers = List<Size>(), touched = List<Size>()
+  var choice = Tag { name: @name, site: @site, plate: area, is_moved: true }
+  for plate in free.plates(width, area) {
+    invariant if best is some(tag) {
+      every other in placed { not tag.clashes(other, spared) }
+    }
+
+    if best is not none and (@displacement(plate) >= least or @cost(plate, waiting, all) >= least) {
+      continue
+    }
+
+    choice.plate = plate
+    line = choice.line() else panic("it's moved")
+    if choice.has_room_for_line(spared)
+        and not any_recalled(placed, edit blockers, other => choice.clashes(other, spared))
+        and not any_recalled(avoided, edit touched, top => line.touches_top(top)) {
+      (best, least) = (choice, @cost(plate, waiting, all))
+    }
+  }
+
+  best
+}
+
+// Like `any`, but it first tries the items that passed before, since whatever is in the way of one
+// place is likely to be in the way of the next.
+fn any_recalled<T>(items: [T], edit recalled: List<Size>, passes: fn(T) -> Bool) -> Bool {
+  claim result == items.any(passes)
+
+  for rank in 0..recalled.size {
+    if passes(items[recalled[rank]]) {
+      recalled.swap(0, rank)
+      return true
+    }
+  }
+
+  recalled.push(items.find_where(passes) else return false)
+  true
+}
+
+// A name's plate is at most this far from the box around its well's top, both across and down.
+const max_distance = 90
+
+fn Site.surroundings(self, width: Size) -> Rect {
+  (across, down) = (max_distance + width, max_distance + plate_height)
+  Rect {
+    left: max(dot_at(@top.center.x - @top.radius, @dot) - across, 0),
+    top: max(@rim - down, 0),
+    right: min(dot_at(@top.center.x + @top.radius, @dot) + 1 + across, rect.max_side),
+    bottom: min(dot_at(@top.center.y + @top.rise, @dot) + 1 + down, rect.max_side),
+  }
 }
 
 fn Tag.has_room_for_line(self, spared: Spared) -> Bool {
@@ -212,8 +352,11 @@ fn Tag.has_room_for_line(self, spared: Spared) -> Bool {
   }
 }
 
-fn Tag.spares(self, placed: [Tag], spared: Spared) -> Bool {
-  spared == :no_top or not placed.any(other => @covers(other.site.top) or other.covers(@site.top))
+fn Tag.clashes(self, other: Tag, spared: Spared) -> Bool {
+  hint.no_inline()
+  @tangles(other)
+    or other.tangles(self)
+    or (spared != :no_top and (@covers(other.site.top) or other.covers(@site.top)))
 }
 
 // How many columns or rows lie between two rectangles, whichever is more.
@@ -221,48 +364,24 @@ fn distance(a: Rect, b: Rect) -> Int {
   max(max(a.left - b.right, b.left - a.right), max(a.top - b.bottom, b.top - a.bottom))
 }
 
-// A name would rather move this much further than hang over its column, and twice as much than
-// have a line pass under a plate.
+// A name would rather move this much further than hang over its column, stand beside another well,
+// or stand straight above or below one that still needs a line.
 const detour = 60
 
-// Tangles are only counted with a few names, so that a crowd is still quick to place.
-const max_neighbors = 16
+// So that a crowd is still quick to place, a name looks ahead to only this many wells, and no more
+// than this are tried in other orders.
+const max_considered = 64
 
-fn Request.neighbors(self, placed: [Tag]) -> List<Tag> {
-  var near = List<Tag>()
-  for tag in placed {
-    if near.size == max_neighbors { break }
-    if min(distance(tag.plate, @site.head), distance(tag.site.head, @site.head)) < detour {
-      near.push(tag)
-    }
-  }
-
-  near
+// `all` has every well nearby, and `waiting` those that have no name yet.
+fn Request.cost(self, plate: Rect, waiting: [Site], all: [Site]) -> Int {
+  (left, right) = (plate.left - head_clearance, plate.right + head_clearance)
+  hemmed_in = waiting.count(site => left <= site.head.left < right)
+  beside = all.count(site => distance(plate, site.head) < 2 * shortest_line)
+  @displacement(plate) + detour * (hemmed_in + beside)
 }
 
-fn Request.cost(self, plate: Rect, neighbors: [Tag]) -> Int {
+fn Request.displacement(self, plate: Rect) -> Int {
   (left, top) = @home(plate.width())
   moved = ((plate.left - left).pow(2) + (plate.top - top).pow(2)).isqrt()
-  tangles = neighbors.count(other => {
-    passes_under(plate, @site.head, other.plate)
-      or passes_under(other.plate, other.site.head, plate)
-  })
-
-  moved + detour * (2 * tangles + Int(plate.top > @site.head.top))
-}
-
-// A line starts at the plate's nearest dot to its head.
-pub fn line_start(plate: Rect, head: Rect) -> (Int, Int) {
-  (head.left.clamp(plate.left, plate.right - 1), head.top.clamp(plate.top, plate.bottom - 1))
-}
-
-// Whether the line from a plate to its head touches another plate.
-fn passes_under(plate: Rect, head: Rect, other: Rect) -> Bool {
-  (x, y) = line_start(plate, head)
-  if max(x, head.left) < other.left or min(x, head.left) >= other.right { return false }
-  if max(y, head.top) < other.top or min(y, head.top) >= other.bottom { return false }
-
-  (run, drop) = (head.left - x, head.top - y)
-  off_center = run * (other.top + other.bottom - 2 * y) - drop * (other.left + other.right - 2 * x)
-  off_center.abs() <= run.abs() * other.height() + drop.abs() * other.width()
+  moved + detour * Int(plate.top > @site.head.top)
 }

@@ -23,9 +23,10 @@ test "a name moves off the picture's edges and the key" {
 
 test "the higher well keeps a place, and then the first, and the other's line goes around it" {
   (y, moved) = each((49, "farm"), (50, "mill"))
-  layout = lay_out([well_at("farm", 100, 50), well_at("mill", 100, y)], sheet, none)
+  wells = [well_at("farm", 100, 50, rise: 1), well_at("mill", 100, y, rise: 1)]
+  layout = lay_out(wells, sheet, none)
   expect layout.moved() == [moved]
-  expect not passes_under(layout.tags[1].plate, layout.tags[1].site.head, layout.tags[0].plate)
+  expect not layout.tags[1].tangles(layout.tags[0])
 }
 
 test "a name that moves doesn't take another's home" {
@@ -44,6 +45,20 @@ test "a name covers another well's top only if there's no other room" {
 
   cramped = lay_out(wells, Rect { ..sheet, right: 27, bottom: 16 }, none)
   expect cramped.tags.size == 1 and cramped.moved().is_empty()
+}
+
+test "a name is left out if any line to its well would touch another's top" {
+  layout = lay_out([well_at("farm", 100, 50), well_at("mill", 100, 49)], sheet, none)
+  expect layout.left_out.map(request => request.name.utf8_lossy()) == ["farm"]
+}
+
+test "a name goes up to 90 dots from its well's rim, and no further" {
+  (gap, is_named) = each((90, true), (91, false))
+
+  // The top's last row and column are 30, and a name keeps 5 from the key.
+  page = Rect { ..sheet, right: 400, bottom: 400 }
+  key = each(Rect { ..page, right: 26 + gap }, Rect { ..page, bottom: 26 + gap })
+  expect lay_out([well_at("mill", 20, 20, rise: 10)], page, key).tags.size == Int(is_named)
 }
 
 type Across = Int where 0 <= it < 70
@@ -75,9 +90,11 @@ test "names are whole and clear, and one is left out only if it fits nowhere" (
     for left in 0..=70 - width {
       for top in 0..=50 - 13 {
         plate = Rect { left, top, right: left + width, bottom: top + 13 }
+        moved = Tag { name: [], site: request.site, plate, is_moved: true }
         expect distance(plate, request.site.head) < 5
           or (key is some(taken) and distance(plate, taken) < 5)
           or layout.tags.any(tag => distance(plate, tag.plate) < 1)
+          or layout.tags.any(tag => moved.tangles(tag) or tag.tangles(moved))
       }
     }
   }

@@ -39,3 +39,8 @@ pub fn Top.radius_between(self, top: F64, bottom: F64) -> F64 {
   if drop >= @rise { return 0.0 }
   @radius * (1.0 - (drop / @rise).powi(2)).sqrt()
 }
+
+// The way that its rim faces, between its center and a place.
+pub fn Top.normal_toward(self, place: Vec2<F64>) -> Vec2<F64> {
+  (place - @center).times(vec2(@rise * @rise, @radius * @radius))
+}
