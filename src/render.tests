@@ -155,3 +155,34 @@ test "level and upright cuts are both marked, and the splits of all bands add up
     ...#.......
     """
 }
+
+// The halves of a tile that are given a triangle, once they've been split down to 16 pixels a side.
+fn Painter.parts_given(self, tile: Rect, ids: [u32]) -> List<Rect> {
+  if ids.is_empty() { return [] }
+  if tile.area() <= 16 * 16 { return [tile] }
+
+  (first, second) = tile.halves() else panic("it's more than a pixel")
+  @parts_given(first, @touching(first, ids)) + @parts_given(second, @touching(second, ids))
+}
+
+test "a long, thin triangle is only given to tiles that it comes near, split or not" (seed: u32) {
+  var rng = random.new(seed)
+  side = each(16, 64, 512)
+  canvas = Canvas { width: 1024, height: 1024, background, tile_side: side, pool: 1 }
+  [from, to, nudge] = three(_ => vec3(rng.float(), rng.float(), 0.0).scale(1024.0))
+  corners = [from, to, from.mix(to, rng.float()) + nudge.scale(0.002)]
+  triangles = [Triangle.of(corners, fragment.paint(0, 9), canvas.bounds()) else return]
+  sideways = (to - from).xy().perpendicular().normalize_or_zero()
+
+  for row, ids in bin(triangles, [0], :down, 1024, side) {
+    band = Rect { ..canvas.bounds(), top: row * side, bottom: (row + 1) * side }
+    painter = Painter { triangles, canvas, band, pool: Pool(1) }
+    for column, tile_ids in bin(triangles, ids, :across, 1024, side) {
+      tile = Rect { ..band, left: column * side, right: (column + 1) * side }
+      for part in painter.parts_given(tile, tile_ids) {
+        middle = vec3(F64(part.left + 8), F64(part.top + 8), 0.0)
+        expect (middle - from).xy().dot(sideways).abs() < 32.0
+      }
+    }
+  }
+}
