@@ -89,6 +89,7 @@ pub type Triangle {
   bottom: Corner,
   depths: Depths,
 }
+  claim @top.y <= @middle.y <= @bottom.y
 
 // Puts corners in a fixed order, from the top down, so that the order in which they were listed
 // can't change how anything is rounded.
@@ -201,6 +202,64 @@ pub inline fn Triangle.span(self, tile: Rect, y: Position) -> (Int, Int) {
   start = max(max(tile.left, @bounds.left), min(long_side, short_side))
   end = min(min(tile.right, @bounds.right), max(long_side, short_side))
   (start, end)
+}
+
+// The bounds of a triangle that's no wider than this are close enough, and quicker to use.
+const narrow = 16
+
+// Columns that hold all that it covers in an area's rows: the first, and the one after the last.
+// For a thin triangle that runs diagonally, they're far fewer than its bounds have.
+pub fn Triangle.columns_in(self, area: Rect) -> (Position, Position) {
+  claim every x: Int, y: Int {
+    if area.top <= y < area.bottom and @covers(x, y) { result.0 <= x < result.1 }
+  }
+
+  if @bounds.width() <= narrow { return (@bounds.left, @bounds.right) }
+
+  long = edge_columns(@top, @bottom, area)
+  upper = edge_columns(@top, @middle, area)
+  lower = edge_columns(@middle, @bottom, area)
+  (start, end) = (min(long.0, min(upper.0, lower.0)), max(long.1, max(upper.1, lower.1)))
+  (start.clamp(@bounds.left, @bounds.right), end.clamp(@bounds.left, @bounds.right))
+}
+
+pub fn Triangle.may_touch(self, tile: Rect) -> Bool {
+  claim every x: Int, y: Int {
+    if tile.has(x, y) and @covers(x, y) { result }
+  }
+
+  if not @bounds.overlaps(tile) { return false }
+  (start, end) = @columns_in(tile)
+  start < tile.right and tile.left < end
+}
+
+// The least and the most that an edge's first column is, in an area's rows. If it has none of those
+// rows, they're the wrong way round.
+fn edge_columns(upper: Corner, lower: Corner, area: Rect) -> (Int, Int) {
+  claim every x: Int, y: Int {
+    if area.top <= y < area.bottom and upper.y <= grid_center(y) < lower.y {
+      if is_on_or_right_of(upper, lower, x, grid_center(y)) { result.0 <= x } else { x < result.1 }
+    }
+  }
+
+  first = max(upper.y, center_of(area.top))
+  last = min(lower.y - 1, center_of(area.bottom - 1))
+  if first > last { return (rect.max_side, 0) }
+
+  (a, b) = (first_column_from(upper, lower, first), first_column_from(upper, lower, last))
+  prove every x: Int, y: Int {
+    if first <= grid_center(y) <= last {
+      if is_on_or_right_of(upper, lower, x, grid_center(y)) {
+        min(a, b) <= x
+      } else {
+        x < max(a, b)
+      }
+    }
+  } by {
+    edge_is_straight(upper, lower, x, first, grid_center(y), last)
+  }
+
+  (min(a, b), max(a, b))
 }
 
 pub inline fn Triangle.fragment_at(self, x: Position, y: Position) -> Fragment {

@@ -154,16 +154,16 @@ fn draw_bands(triangles: [Triangle], canvas: Canvas) -> Picture {
   Picture { width: canvas.width, height: canvas.height, pixels, splits: splits.sum() }
 }
 
-type Axis = across | down
+type Axis = across(band: Rect) | down
 
-inline fn Axis.span(self, area: Rect) -> (Position, Position) {
+inline fn Axis.span(self, triangle: Triangle) -> (Position, Position) {
   match self {
-    :across => (area.left, area.right)
-    :down => (area.top, area.bottom)
+    :across(band) => triangle.columns_in(band)
+    :down => (triangle.bounds.top, triangle.bounds.bottom)
   }
 }
 
-// Cuts a length into steps of `side`, and lists for each the ids whose triangles' bounds touch it.
+// Cuts a length into steps of `side`, and lists for each the ids whose triangles may touch it.
 fn bin(triangles: [Triangle], ids: [u32], axis: Axis, length: Side, side: Side) -> List<List<u32>> {
   claim result.size == length.ceil_div(side)
   claim every index, kept in result { keeps_hits(triangles, ids, kept, axis, side, index) }
@@ -174,7 +174,7 @@ fn bin(triangles: [Triangle], ids: [u32], axis: Axis, length: Side, side: Side) 
       kept == binned(triangles, ids[..done], axis, side, index)
     }
 
-    (start, end) = axis.span(triangles[id].bounds)
+    (start, end) = axis.span(triangles[id])
     for index in start / side..end.ceil_div(side) { bins[index].push(id) }
   }
 
@@ -205,7 +205,7 @@ fn Painter.draw_band(edit self, ids: [u32], edit pixels: [Pixel]) {
   claim identical(@triangles, old @triangles) and @canvas == old @canvas and @band == old @band
 
   side = @canvas.tile_side
-  tiles = bin(@triangles, ids, :across, @canvas.width, side)
+  tiles = bin(@triangles, ids, :across(@band), @canvas.width, side)
   for index, tile_ids in tiles {
     // The tiles to the left are finished, and the rest are untouched.
     invariant is_finished_up_to(old pixels, pixels, @band, @triangles, @canvas, index * side)
@@ -224,7 +224,7 @@ fn Painter.touching(self, tile: Rect, ids: [u32]) -> List<u32> {
     }
   }
 
-  kept = ids.filter(id => @triangles[id].bounds.overlaps(tile))
+  kept = ids.filter(id => @triangles[id].may_touch(tile))
   prove every x: Int, y: Int {
     if tile.has(x, y) {
       hits_of(@triangles, kept, x, y) == hits_of(@triangles, ids, x, y)

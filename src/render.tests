@@ -177,7 +177,7 @@ test "a long, thin triangle is only given to tiles that it comes near, split or 
   for row, ids in bin(triangles, [0], :down, 1024, side) {
     band = Rect { ..canvas.bounds(), top: row * side, bottom: (row + 1) * side }
     painter = Painter { triangles, canvas, band, pool: Pool(1) }
-    for column, tile_ids in bin(triangles, ids, :across, 1024, side) {
+    for column, tile_ids in bin(triangles, ids, :across(band), 1024, side) {
       tile = Rect { ..band, left: column * side, right: (column + 1) * side }
       for part in painter.parts_given(tile, tile_ids) {
         middle = vec3(F64(part.left + 8), F64(part.top + 8), 0.0)

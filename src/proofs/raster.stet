@@ -31,3 +31,12 @@ proof fn inside_is_on_the_inner_side(a: Corner, b: Corner, c: Corner, x: Int, y:
 
   weights_balance(a, b, c, grid_center(x), grid_center(y))
 }
+
+// A column that's on one side of an edge at two heights is on that side between them.
+proof fn edge_is_straight(upper: Corner, lower: Corner, x: Int, first: Int, y: Int, last: Int) {
+  require first <= y <= last
+
+  spec side = is_on_or_right_of(upper, lower, x, y)
+  claim side == is_on_or_right_of(upper, lower, x, first)
+    or side == is_on_or_right_of(upper, lower, x, last)
+}

@@ -72,7 +72,7 @@ spec fn are_side_by_side(first: Rect, second: Rect) -> Bool {
 }
 
 spec fn touches(triangles: [Triangle], id: u32, tile: Rect) -> Bool {
-  id < triangles.size and triangles[id].bounds.overlaps(tile)
+  id < triangles.size and triangles[id].may_touch(tile)
 }
 
 proof fn only_touching_hit(triangles: [Triangle], ids: [u32], tile: Rect, x: Int, y: Int) {
@@ -185,8 +185,9 @@ spec fn keeps_hits(
   index: Int,
 ) -> Bool {
   every x: Int, y: Int {
-    along = if axis is :across { x } else { y }
-    if index * side <= along < (index + 1) * side {
+    along = if axis is :down { y } else { x }
+    is_in_band = if axis is :across(band) { band.top <= y < band.bottom } else { true }
+    if is_in_band and index * side <= along < (index + 1) * side {
       hits_of(triangles, kept, x, y) == hits_of(triangles, ids, x, y)
     }
   }
@@ -196,7 +197,7 @@ spec fn binned(triangles: [Triangle], ids: [u32], axis: Axis, side: Side, index:
   last = ids.last() else return []
   earlier = binned(triangles, ids[..ids.size - 1], axis, side, index)
   triangle = triangles.get(last) else return earlier
-  (start, end) = axis.span(triangle.bounds)
+  (start, end) = axis.span(triangle)
   if start / side <= index < end.ceil_div(side) { earlier + [last] } else { earlier }
 }
 
