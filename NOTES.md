@@ -2,6 +2,7 @@
 
 ## Open questions
 - Two crossings can round to one height with only one of them buried, such as clay that's 3 mm under rock. By the log's order, the clay's thin collar would cut off all that shows of the rock's widened one, which should be seen. I put the widened one first there. Is that right?
+- A name may have room off the tops, but no line that can reach it there. I leave it out, and don't let it cover a named top, where it would seem to be that well's. Should it cover one instead?
 
 ## Rules that must always hold
 1. Reordering a scene's lines changes no log and no pixel, in the view, its labels or the map.
@@ -40,11 +41,11 @@
 - Whether a collar is widened goes by its crossing's own height, to within half a thousandth, and not by its row's. If that crossing is beyond both the column and its real collar, the nearest place on them is judged instead.
 - A column that's partly widened is one closed body with steps in it. A line of sight that leaves it and enters it again meets two more layers.
 - The sample's intakes are open tubes of triangles, so they're in no log, and can't be seen from straight above.
-- A well's top that lies on an opaque triangle, to within 1/1024 of a pixel, isn't behind it. Columns and collars never hide a name.
+- A well's top that lies on an opaque triangle, to within 1/1024 of a pixel, is named, even if it's too far under to be widened. Columns and collars never hide a name.
 - The key is one column. A material whose row would pass the picture's right or bottom edge is left out.
 - Names are placed in three rounds: off every top in sight, then off the tops of the wells named so far, and last over any top. Where two names want one place, the well that's higher in the picture keeps it, and then the first in byte order. With up to 64 wells in sight, a few other orders are tried if a name is left out, and the one that names the most is used.
 - A name keeps about a letter's width from the key. If it has moved, it keeps that far from its own top too, or else from that top's center, so that its line shows. It's left out only if no such place remains near its well, among the names already placed.
-- A line stops at the rim of its well's top. If that overlaps another named top, it runs on to the center, to show which is meant.
+- A line stops at the rim of its well's top. If that overlaps another named top, or is under the name itself, the line runs on to the center.
 - A line to a well is straight, starts at its name's nearest point, and may pass under the key. A well whose top is under the key is still named, if there's a place near enough.
 - A line touches whatever is on its pixels or next to them, its white edges included. Two tops that are too small or flat to overlap count as overlapping if they're within half a pixel.
 - What's left out is named before the summary line, one to a line: materials and then wells, each in byte order. A well whose top is hidden or outside the picture isn't mentioned.

@@ -61,8 +61,8 @@ fn request_for(head: Wellhead, dot: Int) -> Request {
 // It draws what was laid out in dots, each of which is `dot` pixels square.
 type Pen { dot: Int }
 
-// Each line is black with white edges. It stops at its well's rim, unless it would be unclear which
-// of two tops that belongs to.
+// Each line is black with white edges. It stops at its well's rim, unless that would leave no line,
+// or leave it unclear which of two tops is meant.
 fn Pen.draw_lines(self, edit picture: Picture, placed: [Tag]) {
   for tint in [paper, ink] {
     for tag in placed {
@@ -71,7 +71,7 @@ fn Pen.draw_lines(self, edit picture: Picture, placed: [Tag]) {
 
       top = tag.site.top
       is_shared = placed.any(other => other.site.top.overlaps(top) and other.name != tag.name)
-      draw_line(edit picture, line, tint, if is_shared { none } else { top })
+      draw_line(edit picture, line, tint, if is_shared or tag.covers(top) { none } else { top })
     }
   }
 }

@@ -144,6 +144,14 @@ fn is_on_top(head: Wellhead, x: F64, y: F64, factor: F64 = 1.0) -> Bool {
   across * across + down * down <= 1.0
 }
 
+fn Field.expect_no_top_covered(self) {
+  for plate in @heads.map(head => @plate_of(head)) {
+    expect every head in @heads, x in plate.left..plate.right, y in plate.top..plate.bottom {
+      not is_on_top(head, F64(x) + 0.5, F64(y) + 0.5)
+    }
+  }
+}
+
 test "in a picture with room to spare, no name covers any of a top" (seed: u32) {
   side = if seed % 5 == 0 { 601 } else { 200 }
   field = Field(seed, side, count: 3, width: 1 + Int(seed / 5) % (side / 4), spread: 25.0)
@@ -156,11 +164,14 @@ test "in a picture with room to spare, no name covers any of a top" (seed: u32) 
     })
   }
 
-  for plate in field.heads.map(head => field.plate_of(head)) {
-    expect every head in field.heads, x in plate.left..plate.right, y in plate.top..plate.bottom {
-      not is_on_top(head, F64(x) + 0.5, F64(y) + 0.5)
-    }
-  }
+  field.expect_no_top_covered()
+}
+
+test "a name that has to move onto its own top still gets a line" {
+  var picture = blank(60, 60)
+  expect add(edit picture, [], [head_at("mill", 30, 30, radius: 99.0)]).is_empty()
+  [(left, top)] = places_of(picture, "mill") else panic("it's written once")
+  expect ink_from(picture, (30, 30)).has((left - 2, top - 2))
 }
 
 // The labeled pixels that can be reached from one, and those that are next to them.
@@ -212,6 +223,7 @@ test "no line in a field of wells passes under another's name" {
   from = Viewpoint { bearing: 155.0, elevation: 15.0 }
   field = Field.of(well_fields.scattered, from, (1600, 1200), 0)
   expect field.heads.size >= 24
+  field.expect_no_top_covered()
   field.expect_no_tangle()
 }
 

@@ -615,7 +615,12 @@ test "crowded wells are named, or else reported before the summary" with scenari
     command = "draw - {outputs} --labels"
     from_side = "{command} --well-width 8 --bearing 180 --elevation 0"
     expect run_command(from_side, input: well_fields.five_in_a_row) == uncrowded
-    expect run_command(command, input: well_fields.scattered)
-      == CommandResult { stderr: "No room for the name of well PW-6\n{uncrowded.stderr}" }
+    expect run_command(command, input: well_fields.scattered) == CommandResult {
+      stderr: """
+        No room for the name of well PW-6
+        No room for the name of well PW-7
+        {uncrowded.stderr}
+        """,
+    }
   })
 }

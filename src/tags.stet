@@ -49,7 +49,9 @@ fn Tag.area(self) -> Rect {
   Rect { left: left * dot, top: top * dot, right: right * dot, bottom: bottom * dot }
 }
 
-fn Tag.covers(self, top: Top, margin: Int = 0) -> Bool { top.reaches(@area(), margin * @site.dot) }
+pub fn Tag.covers(self, top: Top, margin: Int = 0) -> Bool {
+  top.reaches(@area(), margin * @site.dot)
+}
 
 // How many pixels thick a black line is.
 pub fn stroke(dot: Dot) -> Int { dot.ceil_div(3) }
@@ -141,17 +143,31 @@ pub fn lay_out(requests: [Request], page: Rect, key: Rect?) -> Layout {
 
   // The first names can hem a well in, so those that were left out get a turn to go first.
   for _ in 0..retries {
+    invariant every name: Name {
+      latest.count(name) == requests.count(request => request.name == name)
+        and best.count(name) == latest.count(name)
+    }
+
     if best.left_out.is_empty() or requests.size > max_considered { break }
-    named = latest.tags.map(tag => Request { name: tag.name, site: tag.site })
-    latest = in_order(latest.left_out + named, page, key)
+    latest = in_order(latest.unnamed_first(), page, key)
     if latest.tags.size > best.tags.size { best = latest }
   }
 
+  best.fill(page, key, :no_top)
   best
 }
 
-const retries = 6
+const retries = 8
 
+fn Layout.unnamed_first(self) -> List<Request> {
+  claim every name: Name {
+    result.count(request => request.name == name) == @count(name)
+  }
+
+  @left_out + @tags.map(tag => Request { name: tag.name, site: tag.site })
+}
+
+// No name covers a named well's top.
 fn in_order(requests: [Request], page: Rect, key: Rect?) -> Layout {
   claim are_apart(result.tags, page, key) and are_untangled(result.tags)
   claim every name: Name {
@@ -159,7 +175,8 @@ fn in_order(requests: [Request], page: Rect, key: Rect?) -> Layout {
   }
 
   var layout = Layout { tags: [], left_out: requests }
-  for spared in Spared.all { layout.fill(page, key, spared) }
+  layout.fill(page, key, :every_top)
+  layout.fill(page, key, :named_tops)
   layout
 }
 
@@ -244,7 +261,9 @@ fn Layout.place(edit self, edit free: Room, spared: Spared, is_moved: Bool) {
           + waiting[..done].count(tried => tried.name == name)
     }
 
-    found = if is_moved {
+    found = if spared == :no_top and not request.may_cover_tops(free, @tags) {
+      none
+    } else if is_moved {
       request.elsewhere(free, @tags, waiting[done + 1..].first_items(max_considered), spared)
     } else {
       request.at_home(free, @tags, spared)
@@ -257,6 +276,20 @@ fn Layout.place(edit self, edit free: Room, spared: Spared, is_moved: Bool) {
       @left_out.push(request)
     }
   }
+}
+
+// Only a lack of room is reason to cover a named top, and not a lack of ways for a line to go. A
+// well whose own top has been covered may still be named.
+fn Request.may_cover_tops(self, free: Room, placed: [Tag]) -> Bool {
+  if placed.any(other => other.covers(@site.top)) { return true }
+
+  width = plate_width(@name)
+  area = @site.surroundings(width)
+  var choice = Tag { name: @name, site: @site, plate: area, is_moved: true }
+  free.plates(width, area).all(plate => {
+    choice.plate = plate
+    not choice.has_room_for_line(:named_tops) or placed.any(other => choice.covers(other.site.top))
+  })
 }
 
 fn Request.at_home(self, free: Room, placed: [Tag], spared: Spared) -> Tag? {
@@ -299,16 +332,17 @@ fn Request.elsewhere(self, free: Room, placed: [Tag], later: [Request], spared: 
       every other in placed { not tag.clashes(other, spared) }
     }
 
-    if best is not none and (@displacement(plate) >= least or @cost(plate, waiting, all) >= least) {
+    choice.plate = plate
+    if best is not none
+        and (@displacement(plate) >= least or @cost(choice, waiting, all) >= least) {
       continue
     }
 
-    choice.plate = plate
     line = choice.line() else panic("it's moved")
     if choice.has_room_for_line(spared)
         and not any_recalled(placed, edit blockers, other => choice.clashes(other, spared))
         and not any_recalled(avoided, edit touched, top => line.touches_top(top)) {
-      (best, least) = (choice, @cost(plate, waiting, all))
+      (best, least) = (choice, @cost(choice, waiting, all))
     }
   }
 
@@ -353,7 +387,7 @@ fn Tag.has_room_for_line(self, spared: Spared) -> Bool {
 }
 
 fn Tag.clashes(self, other: Tag, spared: Spared) -> Bool {
-  hint.no_inline()
+  hint.no_inline()  // Inlined, a search through the tags works out every part for each one.
   @tangles(other)
     or other.tangles(self)
     or (spared != :no_top and (@covers(other.site.top) or other.covers(@site.top)))
@@ -373,10 +407,11 @@ const detour = 60
 const max_considered = 64
 
 // `all` has every well nearby, and `waiting` those that have no name yet.
-fn Request.cost(self, plate: Rect, waiting: [Site], all: [Site]) -> Int {
+fn Request.cost(self, choice: Tag, waiting: [Site], all: [Site]) -> Int {
+  plate = choice.plate
   (left, right) = (plate.left - head_clearance, plate.right + head_clearance)
   hemmed_in = waiting.count(site => left <= site.head.left < right)
-  beside = all.count(site => distance(plate, site.head) < 2 * shortest_line)
+  beside = all.count(site => choice.covers(site.top, 2 * shortest_line))
   @displacement(plate) + detour * (hemmed_in + beside)
 }
 

@@ -87,15 +87,25 @@ test "names are whole and clear, and one is left out only if it fits nowhere" (
 
   for request in layout.left_out {
     width = 6 * request.name.size + 3
+    var has_room_off_tops = false, could_cover_a_top = false
     for left in 0..=70 - width {
       for top in 0..=50 - 13 {
         plate = Rect { left, top, right: left + width, bottom: top + 13 }
+        if distance(plate, request.site.head) < 5
+            or (key is some(taken) and distance(plate, taken) < 5)
+            or layout.tags.any(tag => distance(plate, tag.plate) < 1) {
+          continue
+        }
+
         moved = Tag { name: [], site: request.site, plate, is_moved: true }
-        expect distance(plate, request.site.head) < 5
-          or (key is some(taken) and distance(plate, taken) < 5)
-          or layout.tags.any(tag => distance(plate, tag.plate) < 1)
-          or layout.tags.any(tag => moved.tangles(tag) or tag.tangles(moved))
+        covers = moved.covers(moved.site.top) or layout.tags.any(tag => moved.covers(tag.site.top))
+        tangles = layout.tags.any(tag => moved.tangles(tag) or tag.tangles(moved))
+        expect covers or tangles
+        if not covers { has_room_off_tops = true }
+        if not tangles { could_cover_a_top = true }
       }
     }
+
+    expect has_room_off_tops or not could_cover_a_top
   }
 }
