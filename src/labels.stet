@@ -6,9 +6,10 @@ import ./leaders { Leader }
 import ./rect { Rect }
 import ./render { Picture }
 import ./scene { Material, Name }
-import ./tags { Request, Site, Tag }
+import ./tags { Request, Tag }
 import ./tops { Top, pixel_center, to_pixel }
 import ./wellheads { Wellhead }
+import ./sites
 
 pub type LeftOut = material(Name) | well(Name)
 
@@ -55,7 +56,7 @@ pub fn add(edit picture: Picture, materials: [Material], heads: [Wellhead]) -> L
 
 fn request_for(head: Wellhead, dot: Int) -> Request {
   top = Top { center: head.center.xy(), radius: head.radius, rise: head.rise }
-  Request { name: head.name, site: Site(top, dot) }
+  Request { name: head.name, site: sites.Site(top, dot) }
 }
 
 // It draws what was laid out in dots, each of which is `dot` pixels square.
@@ -67,7 +68,7 @@ fn Pen.draw_lines(self, edit picture: Picture, placed: [Tag]) {
   for tint in [paper, ink] {
     for tag in placed {
       edged = tag.line() else continue
-      line = if tint == ink { Leader { ..edged, thickness: tags.stroke(@dot) } } else { edged }
+      line = if tint == ink { Leader { ..edged, thickness: sites.stroke(@dot) } } else { edged }
 
       top = tag.site.top
       is_shared = placed.any(other => other.site.top.overlaps(top) and other.name != tag.name)
@@ -91,7 +92,7 @@ fn Pen.draw_key(self, edit picture: Picture, legend: Key) {
 }
 
 fn Pen.draw_box(self, edit picture: Picture, area: Rect, inside: Rgb) {
-  for (inset, tint) in [(0, ink), (tags.stroke(@dot), inside)] {
+  for (inset, tint) in [(0, ink), (sites.stroke(@dot), inside)] {
     (left, top) = (area.left * @dot + inset, area.top * @dot + inset)
     fill(edit picture, left, top, area.right * @dot - inset, area.bottom * @dot - inset, tint)
   }

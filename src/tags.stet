@@ -6,41 +6,12 @@ import ./rect { Position, Rect }
 import ./room { Room }
 import ./scene { Name }
 import ./tops { Top }
+import ./sites
 
-// How many pixels square a dot is.
-pub type Dot = Int where 1 <= it <= rect.max_side
-
-// Where a well is. `head` is the dot that has the center of its top, and `rim` is that top's
-// highest row. Every line to it ends in `tip`.
-pub data Site { top: Top, dot: Dot, head: Rect, rim: Int, tip: Leader }
-
-pub fn Site.new(top: Top, dot: Dot) -> Site {
-  (x, y) = (dot_at(top.center.x, dot), dot_at(top.center.y, dot))
-  head = Rect { left: x, top: y, right: x + 1, bottom: y + 1 }
-  center = (tops.to_pixel(top.center.x), tops.to_pixel(top.center.y))
-  tip = Leader { from: center, to: center, thickness: 3 * stroke(dot) }
-  Site { top, dot, head, rim: dot_at(top.center.y - top.rise, dot), tip }
-}
-
-fn dot_at(pixels: F64, dot: Dot) -> Int { tops.to_pixel(pixels).floor_div(dot) }
-
-// The page's dots that have any of the top, a row at a time.
-fn Site.rows(self, page: Rect) -> List<Rect> {
-  var found = List<Rect>()
-  for top in max(@rim, 0)..min(dot_at(@top.center.y + @top.rise, @dot) + 1, page.bottom) {
-    radius = @top.radius_between(F64(top * @dot), F64((top + 1) * @dot))
-    left = max(dot_at(@top.center.x - radius, @dot), 0)
-    right = min(dot_at(@top.center.x + radius, @dot) + 1, page.right)
-    if left < right { found.push(Rect { left, top, right, bottom: top + 1 }) }
-  }
-
-  found
-}
-
-pub data Request { name: Name, site: Site }
+pub data Request { name: Name, site: sites.Site }
 
 // A name that was moved needs a line to its well.
-pub data Tag { name: Name, site: Site, plate: Rect, is_moved: Bool }
+pub data Tag { name: Name, site: sites.Site, plate: Rect, is_moved: Bool }
 
 // Its plate, in pixels.
 fn Tag.area(self) -> Rect {
@@ -53,9 +24,6 @@ pub fn Tag.covers(self, top: Top, margin: Int = 0) -> Bool {
   top.reaches(@area(), margin * @site.dot)
 }
 
-// How many pixels thick a black line is.
-pub fn stroke(dot: Dot) -> Int { dot.ceil_div(3) }
-
 // It runs from the plate's nearest dot to the center of the top, and has a white edge on each side.
 pub fn Tag.line(self) -> Leader? {
   if not @is_moved { return none }
@@ -65,15 +33,15 @@ pub fn Tag.line(self) -> Leader? {
   Leader { ..@site.tip, from: (x * @site.dot + @site.dot / 2, y * @site.dot + @site.dot / 2) }
 }
 
-// Whether a line to this well would seem to belong to another's name.
-fn Site.is_confused(self, line: Leader, other: Tag) -> Bool {
-  if line.touches_area(other.area()) { return true }
-  if @top.overlaps(other.site.top) { return false }
-  line.touches_top(other.site.top) or (other.line() is some(second) and line.touches_line(second))
+// Whether a line to another well's top would seem to be this name's.
+fn Tag.obstructs(self, line: Leader, top: Top) -> Bool {
+  if line.touches_area(@area()) { return true }
+  if top.overlaps(@site.top) { return false }
+  line.touches_top(@site.top) or (@line() is some(own) and line.touches_line(own))
 }
 
 fn Tag.tangles(self, other: Tag) -> Bool {
-  @line() is some(line) and @site.is_confused(line, other)
+  @line() is some(line) and other.obstructs(line, @site.top)
 }
 
 // The tops that names keep off. Each case is for the names that the one before had no room for.
@@ -159,7 +127,7 @@ pub fn lay_out(requests: [Request], page: Rect, key: Rect?) -> Layout {
 
 const retries = 8
 
-fn Layout.unnamed_first(self) -> List<Request> {
+fn Layout.unnamed_first(take self) -> List<Request> {
   claim every name: Name {
     result.count(request => request.name == name) == @count(name)
   }
@@ -284,7 +252,7 @@ fn Request.may_cover_tops(self, free: Room, placed: [Tag]) -> Bool {
   if placed.any(other => other.covers(@site.top)) { return true }
 
   width = plate_width(@name)
-  area = @site.surroundings(width)
+  area = @surroundings()
   var choice = Tag { name: @name, site: @site, plate: area, is_moved: true }
   free.plates(width, area).all(plate => {
     choice.plate = plate
@@ -315,10 +283,10 @@ fn Request.elsewhere(self, free: Room, placed: [Tag], later: [Request], spared: 
   }
 
   // In a crowd, most wells are under a name or a line, and that saves a search.
-  if placed.any(other => @site.is_confused(@site.tip, other)) { return none }
+  if placed.any(other => other.obstructs(@site.tip, @site.top)) { return none }
 
   width = plate_width(@name)
-  area = @site.surroundings(width)
+  area = @surroundings()
   waiting = later.map(request => request.site).filter(site => site.head.overlaps(area))
   all = waiting + placed.map(tag => tag.site).filter(site => site.head.overlaps(area))
   var avoided = waiting.map(site => site.top)
@@ -368,14 +336,8 @@ fn any_recalled<T>(items: [T], edit recalled: List<Size>, passes: fn(T) -> Bool)
 // A name's plate is at most this far from the box around its well's top, both across and down.
 const max_distance = 90
 
-fn Site.surroundings(self, width: Size) -> Rect {
-  (across, down) = (max_distance + width, max_distance + plate_height)
-  Rect {
-    left: max(dot_at(@top.center.x - @top.radius, @dot) - across, 0),
-    top: max(@rim - down, 0),
-    right: min(dot_at(@top.center.x + @top.radius, @dot) + 1 + across, rect.max_side),
-    bottom: min(dot_at(@top.center.y + @top.rise, @dot) + 1 + down, rect.max_side),
-  }
+fn Request.surroundings(self) -> Rect {
+  @site.grown_box(max_distance + plate_width(@name), max_distance + plate_height)
 }
 
 fn Tag.has_room_for_line(self, spared: Spared) -> Bool {
@@ -407,7 +369,7 @@ const detour = 60
 const max_considered = 64
 
 // `all` has every well nearby, and `waiting` those that have no name yet.
-fn Request.cost(self, choice: Tag, waiting: [Site], all: [Site]) -> Int {
+fn Request.cost(self, choice: Tag, waiting: [sites.Site], all: [sites.Site]) -> Int {
   plate = choice.plate
   (left, right) = (plate.left - head_clearance, plate.right + head_clearance)
   hemmed_in = waiting.count(site => left <= site.head.left < right)

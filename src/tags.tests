@@ -1,8 +1,10 @@
+import ./sites
+
 const sheet = Rect { left: 0, top: 0, right: 200, bottom: 100 }
 
 fn well_at(name: Str, x: Position, y: Position, rise: Int = 0) -> Request {
   top = Top { center: tops.pixel_center(x, y), radius: F64(rise), rise: F64(rise) }
-  Request { name: name.bytes, site: Site(top, 1) }
+  Request { name: name.bytes, site: sites.Site(top, 1) }
 }
 
 fn Layout.moved(self) -> List<Text> {
