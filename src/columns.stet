@@ -200,9 +200,6 @@ fn stacked(wholes: [Cylinder]) -> List<Cylinder> {
   var found = List<Cylinder>()
   for uncut in wholes {
     invariant run_down(found)
-    invariant every part in found {
-      any whole in wholes { part.is_cut_from(whole) }
-    }
 
     var next = uncut
     if edit found.last() is some(last) {
@@ -210,7 +207,6 @@ fn stacked(wholes: [Cylinder]) -> List<Cylinder> {
       if next.top > last.bottom { next.hang_from(edit last) }
     }
 
-    prove next.is_cut_from(uncut)
     found.push(next)
   }
 

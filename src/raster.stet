@@ -246,6 +246,7 @@ fn edge_columns(upper: Corner, lower: Corner, area: Rect) -> (Int, Int) {
   last = min(lower.y - 1, center_of(area.bottom - 1))
   if first > last { return (rect.max_side, 0) }
 
+  // An edge is straight, so its two ends in those rows bound the rest.
   (a, b) = (first_column_from(upper, lower, first), first_column_from(upper, lower, last))
   prove every x: Int, y: Int {
     if first <= grid_center(y) <= last {

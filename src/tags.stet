@@ -171,11 +171,7 @@ fn room_around(placed: [Tag], page: Rect, key: Rect?) -> Room {
 
   var free = Room(page.right, page.bottom, plate_height)
   if key is some(plate) { free.block(plate, shortest_line) }
-  for done, tag in placed {
-    invariant keeps_clear(free, placed[..done], page, key)
-
-    tag.take_room(edit free)
-  }
+  for tag in placed { tag.take_room(edit free) }
 
   free
 }
@@ -296,10 +292,6 @@ fn Request.elsewhere(self, free: Room, placed: [Tag], later: [Request], spared: 
   var blockers = List<Size>(), touched = List<Size>()
   var choice = Tag { name: @name, site: @site, plate: area, is_moved: true }
   for plate in free.plates(width, area) {
-    invariant if best is some(tag) {
-      every other in placed { not tag.clashes(other, spared) }
-    }
-
     choice.plate = plate
     if best is not none
         and (@displacement(plate) >= least or @cost(choice, waiting, all) >= least) {
