@@ -15,7 +15,7 @@
 8. A scene without wells, drawn without labels, gives the same pictures as it did before there were wells.
 9. Names stay whole, and clear of each other and the key. Whatever is left out for lack of room is named on standard error.
 10. Labels change only the pixels that they're drawn on, and never the map or the summary line.
-11. Without `--well-width`, or where every well is already that wide, the pictures and messages are as they were before there was that option.
+11. Where every well is already that wide, `--well-width` changes no picture or message.
 12. Showing a well wider never moves it or its collars, and changes no log.
 13. A well that opaque triangles wholly hide at its real size, collars included, changes no pixel of the view or the map at any `--well-width`.
 14. No name's line touches another well's name, so none passes under one.

@@ -90,3 +90,7 @@ All on the built program:
 - **Names in another alphabet can't be told apart.** Σχολή and Χωριό are both lettered `?????`, with no warning.
 - **A close-up of a real borehole can be refused for triangles far outside it.** The sample with `frame 329.5 -250.5 0.4 330.5 -249.5 0.5`, a meter around the hotel's water table, draws at the default size but not at 3840×2160. A far triangle is refused even if its material is turned off at 0%.
 - **An opacity of 1% is drawn as 1.18%,** which adds up over many layers. Fifty black ones on white give a gray of 196, not 204. Neither README.md nor NOTES.md says that opacity is rounded.
+
+## Since these reviews
+
+All of their bugs are fixed but the coarse sample's intakes. So is the collar that was wholly hidden at the recommended width.

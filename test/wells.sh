@@ -63,6 +63,13 @@ cmp wide-map.png wide-reordered-map.png
 cmp wide.log wide-reordered.log
 test "$(cksum < wide-map.png)" != "$(cksum < first-map.png)"
 
+# Wells that are buried in the basalt change nothing, at the greatest width.
+grep -v '^well' island.scene > dry.scene
+draw no-wells dry.scene
+awk '{ $6 = -93; $7 = -99; $8 = 0.1 } 1' bores | cat dry.scene - | draw buried - --well-width 1000
+cmp no-wells.png buried.png
+cmp no-wells-map.png buried-map.png
+
 # The widest wells are drawn and named in the largest picture.
 "$PROGRAM" sample --detail 2 | draw widest - --width 16384 --height 16384 --labels --well-width 1000
 test "$(wc -l < widest.log)" -eq 1
