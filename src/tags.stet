@@ -1,5 +1,4 @@
 // Finds a place for each well's name. Lengths are in the font's dots.
-import hint
 import ./font
 import ./leaders { Leader }
 import ./rect { Position, Rect }
@@ -321,8 +320,15 @@ fn any_recalled<T>(items: [T], edit recalled: List<Size>, passes: fn(T) -> Bool)
     }
   }
 
-  recalled.push(items.find_where(passes) else return false)
-  true
+  // A forward search is vectorized, and then works out every part of the test for every item.
+  for at, item in reverse items {
+    if passes(item) {
+      recalled.push(at)
+      return true
+    }
+  }
+
+  false
 }
 
 // A name's plate is at most this far from the box around its well's top, both across and down.
@@ -341,7 +347,6 @@ fn Tag.has_room_for_line(self, spared: Spared) -> Bool {
 }
 
 fn Tag.clashes(self, other: Tag, spared: Spared) -> Bool {
-  hint.no_inline()  // Inlined, a search through the tags works out every part for each one.
   @tangles(other)
     or other.tangles(self)
     or (spared != :no_top and (@covers(other.site.top) or other.covers(@site.top)))
