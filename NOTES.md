@@ -1,7 +1,7 @@
 # Notes
 
 ## Open questions
-- Two crossings can round to one height with only one of them buried, such as clay that's 3 mm under rock. By the log's order, the clay's thin collar would cut off all that shows of the rock's widened one, which should be seen. I put the widened one first there. Is that right?
+- A buried crossing's thin collar can come just before a widened one in the log. By the log's order it would cut that one's top off, so that something behind rock changed what's in front, against rule 3. I keep rule 3, and the widened collar stays whole and covers the thin one, unless widening adds no more than 1/16 of a pixel. Is that right?
 - A name may have room off the tops, but no line that can reach it there. I leave it out, and don't let it cover a named top, where it would seem to be that well's. Should it cover one instead?
 
 ## Rules that must always hold

@@ -52,7 +52,18 @@ pub fn of_well(log: WellLog, hidden: Cover, scene: Scene, widening: Widening) ->
   claim every part in result { part.is_part_of(log.well, widening) }
 
   if not is_drawn(log.well, scene) { return [] }
-  column(log.well, hidden, scene, widening) + stacked(collars(log, hidden, scene, widening))
+
+  stretches = column(log.well, hidden, scene, widening)
+  whole = collars(log, hidden, scene, widening)
+
+  // A buried collar mustn't change a widened one, which is in sight. So each size is stacked by
+  // itself, unless they're so alike that their flat sides could cross, and make stripes.
+  growth = 2.0 * (widening.shown_radius(log.well) - log.well.radius) * widening.scale
+  if growth <= max_flat { return stretches + stacked(whole) }
+
+  wide = stacked(whole.filter(part => part.is_widened))
+  thin = stacked(whole.filter(part => not part.is_widened))
+  stretches + wide + thin
 }
 
 // It's on the well's center line, and isn't widened if the well is wide enough.
@@ -163,10 +174,7 @@ fn collars(log: WellLog, hidden: Cover, scene: Scene, widening: Widening) -> Lis
 
   seen = log.crossings.filter(crossing => is_in_sight(crossing, log, hidden, scene))
   widened = if widening.applies_to(log.well) { Set.of(seen.map(at => at.row)) } else { Set<Row>() }
-  shown = log.drilled().filter(row => scene.materials[row.material].is_shown())
-
-  // At one height, a buried collar goes last, or it would cut off all that shows of one in sight.
-  rows = shown.sorted_by(row => (row.depth, not widened.has(row)))
+  rows = log.drilled().filter(row => scene.materials[row.material].is_shown())
   whole = rows.map(row => collar(row, widened.has(row), log, scene, widening))
   prove every at, part in whole {
     part.marks(rows[at], log, scene, widening) and log.drilled().has(rows[at])

@@ -184,6 +184,18 @@ test "a buried crossing's collar isn't widened, though its row has the rock's ow
     == drawn(text, 155, 30, well_width: 8)
 }
 
+test "a crossing that's behind a wall cuts nothing from the widened collar just below it" {
+  text = """
+    {quarry}
+    triangle rock -9 -0.1 0  9 -0.1 0  0 -0.1 9
+    {flat("clay", -0.2)}
+    well w glass 0 0 5 -5 0.0001
+    """
+
+  expect drawn("{text}\n{flat("glass", 0.2)}", 180, 0, well_width: 12)
+    == drawn(text, 180, 0, well_width: 12)
+}
+
 test "a hidden stretch looks as it did, and is one body with the widened rest" (
   bearing: Bearing,
   slant: Slant,
@@ -357,23 +369,24 @@ test "wells look as they do when rays are cast at true cylinders" (seed: u32) {
       })
     }
 
-    var rows = List<(F64, Bool, Str, Int)>()
+    var rows = List<(F64, Str, Bool, Int)>()
     for _ in 0..3 {
       (z, crossed) = (F64(rng.between(-9, 9)), Stuff.all[rng.between(2, 5)])
       lines.push(speck(crossed, x, y, z))
       if casing != :air and crossed != :air and bottom <= z <= top {
-        rows.push((top - z, is_behind(walls, viewer, vec3(x, y, z)), crossed.name, crossed.hue))
+        rows.push((top - z, crossed.name, is_behind(walls, viewer, vec3(x, y, z)), crossed.hue))
       }
     }
 
-    // A collar is just the part that reaches below the earlier ones.
-    var lowest = F64.infinity()
-    for (depth, is_hidden, _, hue) in rows.sorted() {
+    // A collar is just the part that reaches below the earlier ones of its size.
+    var lowest = [F64.infinity(); 2]
+    for (depth, _, is_hidden, hue) in rows.sorted() {
       (z, radius) = ((top - depth) * exaggeration, if is_hidden { surveyed } else { wide })
-      (high, low) = (min(z + radius / 2.0, lowest), z - radius / 2.0)
+      size = Int(wide - radius > viewer.pixel_side / 32.0)
+      (high, low) = (min(z + radius / 2.0, lowest[size]), z - radius / 2.0)
       if low >= high { continue }
 
-      lowest = low
+      lowest[size] = low
       (center, half_height) = (vec3(x, y, (high + low) / 2.0), (high - low) / 2.0)
       solids.push(Solid { center, radius: 2.0 * radius, half_height, hue, is_opaque: true })
     }
