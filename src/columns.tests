@@ -145,8 +145,11 @@ test "a well that's sealed in rock changes no pixel, at any width and from anywh
   (bearing, elevation) =
     each((any_bearing, any_elevation), (45 * rng.below(8), 45 * rng.between(-2, 2)))
   width = [1, 2, 5, 12, 40, 1000][rng.below(6)]
-  expect drawn("{ground}{well}", bearing, elevation, well_width: width)
-    == drawn(ground, bearing, elevation)
+  widened = drawn("{ground}{well}", bearing, elevation, well_width: width)
+  expect widened == drawn("{ground}{well}", bearing, elevation)
+
+  // In a tighter shell, the real well is less than a step of depth behind the rock, and may show.
+  if girth > 0.05 { expect widened == drawn(ground, bearing, elevation) }
 }
 
 const quarry = """
@@ -295,9 +298,13 @@ table Stuff | look: Str      | hue: Int {
   water     | "#0000ff 1%"   | 1
 }
 
-// A crossing that's too small to see.
+// A crossing that's too small to see, unless it falls right on a pixel's center.
 fn speck(stuff: Stuff, x: F64, y: F64, z: F64) -> Text {
   triangle_line(stuff.name, [vec3(x, y, z), vec3(x + 0.001, y, z), vec3(x, y + 0.001, z)])
+}
+
+fn is_on_ray(place: Vec3<F64>, viewer: Viewer, ray: Vec3<F64>) -> Bool {
+  (place.times(viewer.stretch) - ray).cross(viewer.back).length() <= 0.001
 }
 
 // It's upright, so it's in no log. Its corners keep off the wells' lines, and it's never edge on.
@@ -345,6 +352,7 @@ test "wells look as they do when rays are cast at true cylinders" (seed: u32) {
   walls = List.filled_by(wall_count, _ => any_wall(edit rng))
 
   var lines = Stuff.all.map(stuff => "material {stuff.name} {stuff.look}"), solids = List<Solid>()
+  var specks = List<Vec3<F64>>()
   for wall in walls { lines.push(triangle_line("moss", wall)) }
   for well in 0..3 {
     (x, y) = (F64(6 * well - 6), F64(rng.between(-8, 8)))
@@ -373,6 +381,7 @@ test "wells look as they do when rays are cast at true cylinders" (seed: u32) {
     for _ in 0..3 {
       (z, crossed) = (F64(rng.between(-9, 9)), Stuff.all[rng.between(2, 5)])
       lines.push(speck(crossed, x, y, z))
+      specks.push(vec3(x, y, z))
       if casing != :air and crossed != :air and bottom <= z <= top {
         rows.push((top - z, crossed.name, is_behind(walls, viewer, vec3(x, y, z)), crossed.hue))
       }
@@ -396,6 +405,7 @@ test "wells look as they do when rays are cast at true cylinders" (seed: u32) {
   picture = drawn(text, bearing, elevation, well_width: well_width)
   var settled = 0
   for at, pixel in picture.pixels {
+    if specks.any(place => is_on_ray(place, viewer, viewer.rays[at])) { continue }
     expected = look(solids, walls, viewer, viewer.rays[at]) else continue
     expect (hue_of(pixel.color), Int(pixel.layers)) == expected
     settled += 1
