@@ -33,12 +33,12 @@ pub fn Leader.touches_line(self, other: Leader) -> Bool {
 }
 
 pub fn Leader.touches_top(self, top: Top) -> Bool {
+  // However small or flat a top is, it's in some pixel.
+  radii = vec2(max(top.radius, 0.5), max(top.rise, 0.5))
   (from, to) = @ends()
   [across, down, @normal(), top.normal_toward(from), top.normal_toward(to)].all(axis => {
-    @along(axis).adjoins(axis, Extent {
-      middle: axis.dot(top.center),
-      reach: axis.times(vec2(top.radius, top.rise)).length(),
-    })
+    @along(axis)
+      .adjoins(axis, Extent { middle: axis.dot(top.center), reach: axis.times(radii).length() })
   })
 }
 

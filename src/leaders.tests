@@ -22,7 +22,7 @@ fn Leader.expect_verdict(self, touches: Bool, is_on_shape: fn(Int, Int) -> Bool)
 test "a line touches a flat top that's in the very next row" {
   line = Leader { from: (0, 7), to: (30, 7), thickness: 3 }
   radius = F64(each(1..100)) / 7.0
-  expect line.touches_top(Top { center: pixel_center(9, 9), radius, rise: 0.0 })
+  expect line.touches_top(Top { center: vec2(9.5, each(9.5, 9.9)), radius, rise: 0.0 })
 }
 
 test "a line touches whatever is on or next to its pixels, and nothing far from them" (seed: u32) {
