@@ -1,12 +1,9 @@
 // These tests run the real main on a simulated machine.
-import random
 import server/scenarios { CommandResult, read_file, read_file_bytes, run_command, write_file }
 import ./end_to_end/scenes { school, two_wells }
-import ./label_reader
 import ./model
 import ./png_reader
 import ./survey { Survey }
-import ./well_fields
 
 // Seen from the south, seawater and clay fill the picture, with basalt between them on the left.
 const layered = """
@@ -96,7 +93,7 @@ test "an option out of range is refused" with scenarios {
   })
 }
 
-fn pixels_of(name: Str, width: Int) -> List<[u8; 3]> {
+pub fn pixels_of(name: Str, width: Int) -> List<[u8; 3]> {
   rows = png_reader.rows_of(read_file_bytes(name) else panic("{name} was written"))
   rows.chunks(1 + 3 * width).list().flat_map(row => {
     row[1..].chunks(3).map(pixel => model.three(at => pixel[at]))
@@ -163,88 +160,6 @@ test "a column takes entries in the pool, like any other surface" with scenarios
   })
 }
 
-test "--labels letters the view, and leaves the map and the summary alone" with scenarios {
-  with_tool(() => {
-    command = "draw - {outputs} --width 400 --height 300"
-    plain = run_command(command, input: two_wells)
-    (plain_view, plain_map) = (pixels_of("view.png", 400), read_file_bytes("map.png"))
-    expect plain.exit_code == 0 and run_command("{command} --labels", input: two_wells) == plain
-    expect read_file_bytes("map.png") == plain_map
-
-    view = pixels_of("view.png", 400)
-    for row, name in ["casing", "clay", "land", "salt", "water table"] {
-      expect label_reader.find(view, 400, name) == [(18, 3 + 11 * row)]
-      expect label_reader.find(plain_view, 400, name).is_empty()
-    }
-
-    // The tops' centers are at (228.7, 131.4) and (100.4, 81.1).
-    expect label_reader.find(view, 400, "harbor") == [(211, 117)]
-    expect label_reader.find(view, 400, "village") == [(80, 66)]
-  })
-}
-
-test "what --labels has no room for is named before the summary" with scenarios {
-  with_tool(() => {
-    command = "draw - {outputs} --width 9 --height 9"
-    text = "{school} 5 5 0 -8 2\nmaterial red_clay #f07820 9%\nmaterial air #000000 0%"
-    plain = run_command(command, input: text)
-    plain_view = read_file_bytes("view.png")
-    expect run_command("{command} --labels", input: text) == CommandResult {
-      stderr: """
-        No room in the key for material casing
-        No room in the key for material red_clay
-        No room for the name of well school
-        {plain.stderr}
-        """,
-    }
-
-    expect read_file_bytes("view.png") == plain_view
-  })
-}
-
-test "reordering lines changes no pixel or message, even where wells and collars tie" (seed: u32)
-    with scenarios {
-  var lines = two_wells.lines().map(line => "{line}")
-  lines.push("triangle salt 0 0 10  100 0 10  0 100 10")
-  for at in 0..12 {
-    lines.push("well twin_{at} {["clay", "salt"][at % 2]} 20 30 12 -24 4")
-  }
-
-  with_tool(() => {
-    command = "draw - {outputs} --width 140 --height 100 --labels"
-    first = run_command(command, input: lines.join("\n"))
-    (view, map) = (read_file_bytes("view.png"), read_file_bytes("map.png"))
-    expect first.exit_code == 0 and 0 < first.stderr.count("No room") < 12
-
-    var rng = random.new(seed), shuffled = copy lines
-    rng.shuffle(edit shuffled)
-    expect run_command(command, input: shuffled.join("\n")) == first
-    expect read_file_bytes("view.png") == view and read_file_bytes("map.png") == map
-  })
-}
-
-test "--labels works at the default size" with scenarios {
-  with_tool(() => {
-    write_file("island.scene", two_wells)
-    result = run_command("draw island.scene {outputs} --labels")
-    expect result.exit_code == 0 and result.stdout == ""
-    expect result.stderr.starts_with("Most crowded") and result.stderr.count("\n") == 1
-  })
-}
-
-test "a well is drawn and named alike in a unit so small that its square is 0" with scenarios {
-  with_tool(() => {
-    command = "draw - {outputs} --width 80 --height 80 --labels"
-    views = ["", "e-200"].map(unit => {
-      text = "frame 0 0 0 9{unit} 9{unit} 9{unit}\nwell w m 4{unit} 4{unit} 3{unit} 0 1{unit}"
-      expect run_command(command, input: "{text}\nmaterial m #000000 100%").exit_code == 0
-      pixels_of("view.png", 80)
-    })
-
-    expect views[0] == views[1] and label_reader.find(views[1], 80, "w").size == 1
-  })
-}
-
 const borehole = """
   frame 0 0 -100 1000 1000 0
   exaggerate 10
@@ -252,7 +167,7 @@ const borehole = """
   well school casing 500 500 -10 -90
   """
 
-const draw_borehole = "draw - {outputs} --width 200 --height 200 --bearing 180"
+pub const draw_from_south = "draw - {outputs} --width 200 --height 200 --bearing 180"
 
 test "--well-width widens a thin well and its collars, and not a stout one" with scenarios {
   land = "material land #90c838 24%\ntriangle land 0 0 -10  1000 0 -10  500 1000 -10"
@@ -266,14 +181,14 @@ test "--well-width widens a thin well and its collars, and not a stout one" with
       ("--elevation 90 --well-width 10", "0.1", "(98, 95) has 2"),
       ("--elevation 0 --well-width 1000", "0.1", "(0, 24) has 2"),
     )
-    expect run_command("{draw_borehole} {options}", input: "{borehole} {rest}\n")
+    expect run_command("{draw_from_south} {options}", input: "{borehole} {rest}\n")
       == CommandResult { stderr: "Most crowded: pixel {worst} layers. Tiles split: 0.\n" }
   })
 }
 
 test "a widened column takes two entries in the pool" with scenarios {
   with_tool(() => {
-    command = "{draw_borehole} --elevation 0 --pool 1 --well-width 6"
+    command = "{draw_from_south} --elevation 0 --pool 1 --well-width 6"
     result = run_command(command, input: "{borehole} 0.1\n")
     expect_refusal(result, 1, "pixel (97, 24) has 2 layers, so this view needs --pool 2 or more")
   })
@@ -288,16 +203,6 @@ test "--well-width takes a whole number from 0 to 1000, and isn't for log" with 
     result = run_command(command, input: "{borehole} 0.1\n")
     expect result.exit_code == 2 and result.stdout == "" and result.stderr.contains("--well-width")
     expect read_file("view.png") == "old"
-  })
-}
-
-test "a widened well's name is just above its top as that's shown" with scenarios {
-  with_tool(() => {
-    // The top's center is 100 pixels down, and its rim rises 0, 10.25 or 20.5 above that.
-    (elevation, rim) = each((0, 100), (30, 89), (90, 79), (-90, 79))
-    command = "{draw_borehole} --elevation {elevation} --well-width 41 --labels"
-    expect run_command(command, input: "{school} 5 5 -5 -8 0.001").exit_code == 0
-    expect label_reader.find(pixels_of("view.png", 200), 200, "school") == [(83, rim - 13)]
   })
 }
 
@@ -345,7 +250,7 @@ test "a widened well shows only below the wall that it stands behind" with scena
   )
 
   with_tool(() => {
-    command = "{draw_borehole} --elevation 0 --well-width 10 --tile 200 --pool 380"
+    command = "{draw_from_south} --elevation 0 --well-width 10 --tile 200 --pool 380"
     expect run_command(command, input: text.replace("well", "#")).exit_code == 0
     bare = pixels_of("view.png", 200)
     expect run_command(command, input: text)
@@ -356,7 +261,7 @@ test "a widened well shows only below the wall that it stands behind" with scena
   })
 }
 
-const uncrowded = CommandResult {
+pub const uncrowded = CommandResult {
   stderr: "Most crowded: pixel (0, 0) has 0 layers. Tiles split: 0.\n",
 }
 
@@ -409,46 +314,5 @@ test "of two materials at one height, the first that's above 0% has the collar" 
     expect run_command("draw - {outputs} --elevation 0", input: text) == uncrowded
     view = pixels_of("view.png", 1600)
     for x in 669..738 { expect bands(view, 1600, x) == tint }
-  })
-}
-
-test "labels leave wide tops whole, a well's own and another's" with scenarios {
-  (wells, width, least) = each(
-    ("well school red 500 500 0 -90 0.1\nwell hotel green 500 547 0 -90 0.1", 40, 2490),
-    ("well school red 500 990 0 -90 0.1", 80, 5000),
-  )
-
-  text = """
-    frame 0 0 -100 1000 1000 0
-    material red #ff0000 100%
-    material green #00ff00 100%
-    {wells}
-    """
-
-  with_tool(() => {
-    command = "draw - {outputs} --well-width {width} --bearing 180 --elevation 90"
-    expect run_command(command, input: text) == uncrowded
-    plain = pixels_of("view.png", 1600)
-    expect plain.count(pixel => pixel != label_reader.white) >= least
-
-    expect run_command("{command} --labels", input: text) == uncrowded
-    for at, pixel in pixels_of("view.png", 1600) {
-      if plain[at] != label_reader.white { expect pixel == plain[at] }
-    }
-  })
-}
-
-test "crowded wells are named, or else reported before the summary" with scenarios {
-  with_tool(() => {
-    command = "draw - {outputs} --labels"
-    from_side = "{command} --well-width 8 --bearing 180 --elevation 0"
-    expect run_command(from_side, input: well_fields.five_in_a_row) == uncrowded
-    expect run_command(command, input: well_fields.scattered) == CommandResult {
-      stderr: """
-        No room for the name of well PW-6
-        No room for the name of well PW-7
-        {uncrowded.stderr}
-        """,
-    }
   })
 }
