@@ -15,6 +15,10 @@ import ./wellheads { Wellhead }
 // In degrees: the compass bearing on which the viewer stands, and how far above the horizon.
 pub data Viewpoint { bearing: F64, elevation: F64 }
 
+// The whole degrees that a user may ask for.
+pub type Bearing = Int where 0 <= it <= 360
+pub type Elevation = Int where -90 <= it <= 90
+
 pub type Unviewable = frame_out_of_range | too_far(line: Size)
 
 pub Unviewable is Shown {

@@ -1,6 +1,6 @@
 import random { Rng }
 import vectors { vec3 }
-import ./camera { Viewpoint }
+import ./camera { Bearing, Elevation, Viewpoint }
 import ./render { Canvas, Picture }
 import ./survey { Survey, Viewer }
 
@@ -48,7 +48,6 @@ fn row_widths(picture: Picture) -> List<Size> {
   picture.pixels.chunks(picture.width).map(row => row.count(pixel => pixel.layers == 2))
 }
 
-type Bearing = Int where 0 <= it <= 360
 type Slant = Int where -75 <= it <= 75
 
 test "a widened column is exactly its width, wherever it stands" (
@@ -118,8 +117,6 @@ type Corners = [Vec3<F64>; 3]
 fn triangle_line(material: Str, corners: Corners) -> Text {
   "triangle {material} {corners.map(at => "{at.x} {at.y} {at.z}").join("  ")}"
 }
-
-type Elevation = Int where -90 <= it <= 90
 
 test "a well that's sealed in rock changes no pixel, at any width and from anywhere" (
   any_bearing: Bearing,

@@ -2,7 +2,7 @@
 import cli
 import io
 import system
-import ./camera { Viewpoint }
+import ./camera { Bearing, Elevation, Viewpoint }
 import ./columns { WellWidth }
 import ./crowding
 import ./island
@@ -37,8 +37,6 @@ data Sample {
   detail: island.Detail = 48,  // how many rings of triangles make up each surface
 }
 
-type Bearing = Int where 0 <= it <= 360
-type Elevation = Int where -90 <= it <= 90
 type TileSide = Int where 1 <= it <= 1024
 
 Command is cli.Cli

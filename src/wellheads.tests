@@ -1,4 +1,4 @@
-import ./camera { Viewpoint }
+import ./camera { Bearing, Viewpoint }
 
 const header = """
   frame -10 -10 -10 10 10 10
@@ -18,7 +18,6 @@ fn seen_from(lines: Str, bearing: Int, elevation: Int) -> Text {
   heads_from(lines, bearing, elevation).map(head => head.name.utf8_lossy()).join(" ")
 }
 
-type Bearing = Int where 0 <= it <= 360
 type Steep = Int where 30 <= it <= 90
 
 test "a top's rim rises by its radius from above or below, and not at all from the side" {
