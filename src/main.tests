@@ -1,6 +1,6 @@
 // These tests run the real main on a simulated machine. They cover its options and files, and those
 // in end_to_end/ use the same helpers to cover what it draws and logs.
-import server/scenarios { CommandResult, read_file, read_file_bytes, run_command, write_file }
+import server/scenarios { CommandResult, read_file, read_file_bytes, run_command }
 import ./model
 import ./png_reader
 
@@ -80,6 +80,14 @@ test "a scene that's missing or invalid changes no file" with scenarios {
   })
 }
 
+test "a triangle that's out of reach is refused, even at 0%" with scenarios {
+  with_tool(() => {
+    text = "frame 0 0 0 1 1 1\nmaterial air #000000 0%\ntriangle air 0 0 0  1 0 0  0 1000000 0\n"
+    result = run_command("draw - {outputs}", input: text)
+    expect_refusal(result, 1, "line 3: a corner is over 2000000 pixels from the picture")
+  })
+}
+
 test "an output can't overwrite the scene or the other output" with scenarios {
   with_tool(() => {
     (files, message) = each(
@@ -88,6 +96,13 @@ test "an output can't overwrite the scene or the other output" with scenarios {
       ("--view map.png --map ./map.png", "--view and --map are the same file"),
     )
     expect_refusal(run_command("draw scene {files}"), 2, message)
+  })
+}
+
+test "the outputs can't be one file when the scene is piped in either" with scenarios {
+  with_tool(() => {
+    result = run_command("draw - --view map.png --map ./map.png", input: layered)
+    expect_refusal(result, 2, "--view and --map are the same file")
   })
 }
 

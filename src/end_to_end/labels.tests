@@ -103,6 +103,26 @@ test "what --labels has no room for is named before the summary" with scenarios 
   })
 }
 
+test "a material at 0% isn't reported as left out of the key" with scenarios {
+  text = """
+    frame 0 0 -10 10 10 0
+    material air #000000 0%
+    material casing #202020 100%
+    well school casing 5 5 0 -8 2
+    """
+
+  with_tool(() => {
+    command = "draw - {outputs} --width 9 --height 9 --labels"
+    expect run_command(command, input: text) == CommandResult {
+      stderr: """
+        No room in the key for material casing
+        No room for the name of well school
+        {uncrowded.stderr}
+        """,
+    }
+  })
+}
+
 test "crowded wells are named, or else reported before the summary" with scenarios {
   with_tool(() => {
     command = "draw - {outputs} --labels"

@@ -39,6 +39,52 @@ test "a scene's text gives the view, the map and the summary that ray casting do
   })
 }
 
+test "of two layers that cross, each is in front on its own side, with rock between or not"
+    with scenarios {
+  crossing = """
+    frame -1 -1 -1 1 1 1
+    background #000000
+    material clay #ff0000 50%
+    material water #0000ff 50%
+    triangle clay -9 -1 -9  9 1 -9  0 0 9
+    triangle water -9 1 -9  9 -1 -9  0 0 9
+    """
+
+  basalt = "material basalt #303030 100%\ntriangle basalt -9 0 -9  9 0 -9  0 0 9\n"
+  (rock, layers, splits) = each(("", "2 layers", 3), (basalt, "1 layer", 1))
+  with_tool(() => {
+    command = "draw - {outputs} --width 4 --height 4 --bearing 180 --elevation 0 --pool 8"
+    expect run_command(command, input: "{crossing}\n{rock}") == CommandResult {
+      stderr: "Most crowded: pixel (0, 0) has {layers}. Tiles split: {splits}.\n",
+    }
+
+    for at, [red, _, blue] in pixels_of("view.png", 4) {
+      expect if at % 4 < 2 { red > blue } else { blue > red }
+    }
+  })
+}
+
+test "water that lies on rock shows, and clay that's just under it doesn't" with scenarios {
+  text = """
+    frame -1 -1 -1 1 1 1
+    material basalt #303030 100%
+    material water #0000ff 50%
+    material clay #ff0000 50%
+    triangle basalt -9 -9 0  9 -9 0  0 9 0
+    triangle water 0 -9 0  9 0 0  0 9 0
+    triangle clay -9 -9 -0.01  9 -9 -0.01  0 9 -0.01
+    """
+
+  with_tool(() => {
+    command = "draw - {outputs} --width 4 --height 4 --bearing 180 --elevation 90"
+    expect run_command(command, input: text)
+      == CommandResult { stderr: "Most crowded: pixel (2, 0) has 1 layer. Tiles split: 0.\n" }
+    for at, pixel in pixels_of("view.png", 4) {
+      expect pixel == if at % 4 < 2 { [43, 43, 43] } else { [29, 29, 171] }
+    }
+  })
+}
+
 test "a pool that's too small for one pixel is refused, with a size that works" with scenarios {
   with_tool(() => {
     result = run_command("draw scene {outputs} {from_south} --pool 1")

@@ -142,6 +142,29 @@ test "the frame, exaggeration, opacity, walls and other wells change no log" wit
     """)
 }
 
+test "a spreadsheet's scene is logged, with its numbers rounded to thousandths first"
+    with scenarios {
+  lines = [
+    "\u{feff}# From a spreadsheet",
+    "well\tschool\tcasing\t2\t2\t1.2e1\t-5\t0.1",
+    "triangle\twater\t0\t0\t1.0046\t10\t0\t1.0046\t0\t10\t1.0046",
+    "",
+    "material\twater\t#00d0f0\t40%",
+    "material\tcasing\t#202020\t100%",
+    "frame\t0\t0\t-10\t10\t10\t20",
+  ]
+
+  expect_log(
+    "{lines.join("\r\n")}\r\n",
+    """
+      well school
+        0.00 12.00 (top)
+        10.99 1.01 water
+        17.00 -5.00 (bottom)
+      """,
+  )
+}
+
 test "log and draw refuse the same scenes, in the same words" with scenarios {
   with_tool(() => {
     (verb, options) = each(("log", ""), ("draw", outputs))

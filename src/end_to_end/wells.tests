@@ -80,6 +80,22 @@ test "a widened column takes two entries in the pool" with scenarios {
   })
 }
 
+test "a partly widened column takes four entries where it's left and entered again" with scenarios {
+  text = """
+    frame -10 -10 -10 10 10 10
+    material rock #48423e 100%
+    material casing #ff0000 50%
+    triangle rock -0.1 -5 5  9 -5 5  -0.1 -5 -20
+    well school casing 0 0 9 -9 2
+    """
+
+  with_tool(() => {
+    options = "--width 40 --height 40 --bearing 180 --elevation 45 --well-width 12 --pool 2"
+    result = run_command("draw - {outputs} {options}", input: text)
+    expect_refusal(result, 1, "pixel (17, 21) has 4 layers, so this view needs --pool 4 or more")
+  })
+}
+
 // A borehole that's 2 m behind the middle of a wall, which hangs down to `foot`.
 fn behind_wall(west_y: Int, east_y: Int, foot: Int) -> Text {
   """
