@@ -189,7 +189,7 @@ fn Camera.opaque_outlines(self, scene: Scene) -> List<[Point; 3]> {
 fn Camera.center_line(self, well: Well, scene: Scene) -> CenterLine {
   CenterLine {
     ends: Stretch { top: well.top, bottom: well.bottom },
-    head: @project(vec3(well.x, well.y, well.top)),
+    top_center: @project(vec3(well.x, well.y, well.top)),
     margin: columns.overhang(well, scene),
   }
 }

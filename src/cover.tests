@@ -1,4 +1,8 @@
+import vectors { vec3 }
 import ./camera { Bearing, Viewpoint }
+import ./rect { Rect }
+import ./scene
+import ./wellheads { Wellhead }
 
 const header = """
   frame -10 -10 -10 10 10 10
@@ -72,4 +76,15 @@ test "a sloping mesh hides a top that's just under it and none that's on it, eve
 test "a wall that's seen edge on hides nothing" (bearing: Bearing) {
   expect seen_from("triangle rock 0 0 0  9 9 0  5 5 -30\nwell w rock 2 2 -99 -100 1", bearing, 90)
     == "w"
+}
+
+test "within a step of depth behind rock, a top is in sight and a center line isn't" {
+  (depth, hides_top, hides_line) =
+    each((0.0, false, false), (0.0005, false, true), (0.001, true, true))
+  wall = [vec3(0.0, 0.0, 0.0), vec3(40.0, 0.0, 0.0), vec3(20.0, 40.0, 0.0)]
+  (top_center, ends) = (vec3(20.0, 10.0, depth), Stretch { top: 0.0, bottom: -5.0 })
+  expect of_tops([top_center], [wall]) == [hides_top]
+
+  covers = of_lines([CenterLine { ends, top_center, margin: 0.0 }], vec3(0.0, -1.0, 0.0), [wall])
+  expect covers[0].hides(ends) == hides_line
 }
