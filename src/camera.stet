@@ -9,8 +9,8 @@ import ./fragment { Paint }
 import ./raster { Point, Triangle }
 import ./rect { Rect }
 import ./scene { Face, Place, Scene, Well }
+import ./tops { NamedTop, Top }
 import ./well_log
-import ./wellheads { Wellhead }
 
 // In degrees: the compass bearing on which the viewer stands, and how far above the horizon.
 pub data Viewpoint { bearing: F64, elevation: F64 }
@@ -186,10 +186,12 @@ fn Camera.opaque_outlines(self, scene: Scene) -> List<[Point; 3]> {
   scene.faces.filter_map(face => if face.paint.is_opaque() { @outline(face) } else { none })
 }
 
+fn Camera.top_center(self, well: Well) -> Point { @project(vec3(well.x, well.y, well.top)) }
+
 fn Camera.center_line(self, well: Well, scene: Scene) -> CenterLine {
   CenterLine {
     ends: Stretch { top: well.top, bottom: well.bottom },
-    top_center: @project(vec3(well.x, well.y, well.top)),
+    top_center: @top_center(well),
     margin: columns.overhang(well, scene),
   }
 }
@@ -234,17 +236,31 @@ pub fn tops_in_sight(
   from: Viewpoint,
   picture: Rect,
   well_width: WellWidth = 0,
-) -> List<Wellhead> fails Unviewable {
+) -> List<NamedTop> fails Unviewable {
   camera = Camera(scene, from, picture)
   widening = Widening { width: well_width, scale: camera.scale }
-  heads = scene.wells.filter(well => columns.is_drawn(well, scene)).map(well => Wellhead {
-    name: well.name,
-    center: camera.project(vec3(well.x, well.y, well.top)),
-    radius: widening.shown_radius(well) * camera.scale,
-    rise: widening.shown_radius(well) * camera.scale * from.elevation.to_radians().sin().abs(),
+  wells = scene.wells.filter(well => {
+    columns.is_drawn(well, scene) and is_within(camera.top_center(well), picture)
   })
 
-  wellheads.in_sight(heads, camera.opaque_outlines(scene), picture)
+  centers = wells.map(well => camera.top_center(well))
+  is_hidden = cover.of_tops(centers, camera.opaque_outlines(scene))
+  tilt = from.elevation.to_radians().sin().abs()
+
+  var seen = List<NamedTop>()
+  for at, well in wells {
+    if is_hidden[at] { continue }
+    radius = widening.shown_radius(well) * camera.scale
+    top = Top { center: centers[at].xy(), radius, rise: radius * tilt }
+    seen.push(NamedTop { name: well.name, top })
+  }
+
+  seen
+}
+
+fn is_within(point: Point, picture: Rect) -> Bool {
+  F64(picture.left) <= point.x < F64(picture.right)
+    and F64(picture.top) <= point.y < F64(picture.bottom)
 }
 
 proof fn batches_join_up(

@@ -2,7 +2,7 @@ import vectors { vec3 }
 import ./camera { Bearing, Viewpoint }
 import ./rect { Rect }
 import ./scene
-import ./wellheads { Wellhead }
+import ./tops { NamedTop }
 
 const header = """
   frame -10 -10 -10 10 10 10
@@ -13,21 +13,22 @@ const header = """
 
 const picture = Rect { left: 0, top: 0, right: 40, bottom: 40 }
 
-fn heads_from(lines: Str, bearing: Int, elevation: Int) -> List<Wellhead> {
+fn tops_from(lines: Str, bearing: Int, elevation: Int) -> List<NamedTop> {
   from = Viewpoint { bearing: F64(bearing), elevation: F64(elevation) }
   camera.tops_in_sight(scene.parse("{header}\n{lines}"), from, picture)
 }
 
 fn seen_from(lines: Str, bearing: Int, elevation: Int) -> Text {
-  heads_from(lines, bearing, elevation).map(head => head.name.utf8_lossy()).join(" ")
+  tops_from(lines, bearing, elevation).map(well => well.name.utf8_lossy()).join(" ")
 }
 
 type Steep = Int where 30 <= it <= 90
 
 test "a top's rim rises by its radius from above or below, and not at all from the side" {
   (elevation, y, rise) = each((90, 20.0, 19.0), (-90, 20.0, 19.0), (0, 1.0, 0.0))
-  [head] = heads_from("well w rock 10 0 10 0 10", 180, elevation) else panic("it's in sight")
-  expect (head.center.x.round(), head.center.y.round(), head.rise.round()) == (39.0, y, rise)
+  [NamedTop { top, .. }] =
+    tops_from("well w rock 10 0 10 0 10", 180, elevation) else panic("it's in sight")
+  expect (top.center.x.round(), top.center.y.round(), top.rise.round()) == (39.0, y, rise)
 }
 
 test "a well isn't named if it's at 0%, or if its top's center is outside the picture" {

@@ -7,8 +7,7 @@ import ./rect { Rect }
 import ./render { Picture }
 import ./scene { Material, Name }
 import ./tags { Request, Tag }
-import ./tops { Top, pixel_center, to_pixel }
-import ./wellheads { Wellhead }
+import ./tops { NamedTop, Top, pixel_center }
 import ./sites
 
 pub type LeftOut = material(Name) | well(Name)
@@ -37,13 +36,14 @@ spec fn differ_only_in_color(a: Picture, b: Picture) -> Bool {
 }
 
 // Returns what there was no room for.
-pub fn add(edit picture: Picture, materials: [Material], heads: [Wellhead]) -> List<LeftOut> {
+pub fn add(edit picture: Picture, materials: [Material], wells: [NamedTop]) -> List<LeftOut> {
   claim differ_only_in_color(picture, old picture)
 
   dot = min(picture.width, picture.height).ceil_div(dots_per_side)
   page = Rect { left: 0, top: 0, right: picture.width / dot, bottom: picture.height / dot }
   legend = key.lay_out(materials, page)
-  names = tags.lay_out(heads.map(head => request_for(head, dot)), page, legend.plate)
+  requests = wells.map(well => Request { name: well.name, site: sites.Site(well.top, dot) })
+  names = tags.lay_out(requests, page, legend.plate)
 
   pen = Pen { dot }
   pen.draw_lines(edit picture, names.tags)
@@ -52,11 +52,6 @@ pub fn add(edit picture: Picture, materials: [Material], heads: [Wellhead]) -> L
 
   unnamed = names.left_out.map(request => copy request.name).sorted()
   legend.left_out.map(name => LeftOut.material(name)) + unnamed.map(name => LeftOut.well(name))
-}
-
-fn request_for(head: Wellhead, dot: Int) -> Request {
-  top = Top { center: head.center.xy(), radius: head.radius, rise: head.rise }
-  Request { name: head.name, site: sites.Site(top, dot) }
 }
 
 // It draws what was laid out in dots, each of which is `dot` pixels square.

@@ -31,13 +31,13 @@ test "the key grows with the picture's shorter side, and changes nothing outside
   }
 }
 
-fn head_at(name: Str, x: Int, y: Int, radius: F64 = 4.0) -> Wellhead {
-  Wellhead { name: name.bytes, center: vec3(F64(x) + 0.5, F64(y) + 0.5, 0.0), radius, rise: radius }
+fn well_at(name: Str, x: Int, y: Int, radius: F64 = 4.0) -> NamedTop {
+  NamedTop { name: name.bytes, top: Top { center: pixel_center(x, y), radius, rise: radius } }
 }
 
 test "a name at home has no line, and changes nothing outside its plate" {
   var picture = blank(700, 700)
-  expect add(edit picture, [], [head_at("mill", 300, 300)]).is_empty()
+  expect add(edit picture, [], [well_at("mill", 300, 300)]).is_empty()
   expect places_of(picture, "mill", dot: 2) == [(278, 270)]
   expect every at, pixel in picture.pixels {
     (pixel != backdrop) == (274 <= at % 700 < 328 and 266 <= at / 700 < 292)
@@ -62,7 +62,7 @@ test "an unbroken line leads from a top at the picture's very edge to its name" 
   (x, y) = each((0, 0), (side / 2, 0), (side - 1, side / 2), (0, side - 1), (side - 1, side - 1))
   radius = each(0.4, 4.0, 12.0)
   var picture = blank(side, side)
-  expect add(edit picture, [], [head_at("mill", x, y, radius)]).is_empty()
+  expect add(edit picture, [], [well_at("mill", x, y, radius)]).is_empty()
   [(left, top)] = places_of(picture, "mill", dot) else panic("it's written once")
 
   // It ends on a pixel that's next to the top.
@@ -78,18 +78,18 @@ test "every label can be read whole or is reported, and nothing that the map sho
   height: SmallSide,
   tops: [(u8, u8)],
 ) {
-  var picture = blank(width, height), heads = List<Wellhead>()
+  var picture = blank(width, height), wells = List<NamedTop>()
   for at, (x, y) in tops {
-    heads.push(head_at("w{at}.", Int(x) % width, Int(y) % height))
+    wells.push(well_at("w{at}.", Int(x) % width, Int(y) % height))
   }
 
-  left_out = add(edit picture, [orange("clay"), orange("limestone")], heads)
+  left_out = add(edit picture, [orange("clay"), orange("limestone")], wells)
   for name in ["clay", "limestone"] {
     expect places_of(picture, name).size + Int(left_out.has(:material(copy name.bytes))) == 1
   }
 
-  for head in heads {
-    expect places_of(picture, head.name.utf8_lossy()).size + Int(left_out.has(:well(head.name)))
+  for well in wells {
+    expect places_of(picture, well.name.utf8_lossy()).size + Int(left_out.has(:well(well.name)))
       == 1
   }
 
@@ -97,17 +97,17 @@ test "every label can be read whole or is reported, and nothing that the map sho
 }
 
 // The names of a scene's wells on a blank picture, the wells that got one, and the rest.
-data Field { picture: Picture, dot: Int, heads: List<Wellhead>, unnamed: List<Wellhead> }
+data Field { picture: Picture, dot: Int, named: List<NamedTop>, unnamed: List<NamedTop> }
 
 fn Field.of(text: Str, from: Viewpoint, size: (Side, Side), well_width: Int) -> Field {
   bounds = Rect { left: 0, top: 0, right: size.0, bottom: size.1 }
-  heads = camera.tops_in_sight(scene.parse(text), from, bounds, well_width)
+  wells = camera.tops_in_sight(scene.parse(text), from, bounds, well_width)
 
   var picture = blank(size.0, size.1)
-  left_out = add(edit picture, [], heads)
-  named = heads.filter(head => not left_out.has(:well(head.name)))
-  unnamed = heads.filter(head => left_out.has(:well(head.name)))
-  Field { picture, dot: min(size.0, size.1).ceil_div(600), heads: named, unnamed }
+  left_out = add(edit picture, [], wells)
+  named = wells.filter(well => not left_out.has(:well(well.name)))
+  unnamed = wells.filter(well => left_out.has(:well(well.name)))
+  Field { picture, dot: min(size.0, size.1).ceil_div(600), named, unnamed }
 }
 
 // Its wells stand within `spread` of one place, in a frame that's 100 across.
@@ -123,10 +123,10 @@ fn Field.new(seed: u32, side: Side, count: Int, width: Int, spread: F64) -> Fiel
   Field.of(text, Viewpoint { bearing: F64(rng.below(360)), elevation }, (side, side), width)
 }
 
-fn Field.plate_of(self, head: Wellhead) -> Rect {
-  found = places_of(@picture, head.name.utf8_lossy(), @dot).map(((x, y)) => {
+fn Field.plate_of(self, well: NamedTop) -> Rect {
+  found = places_of(@picture, well.name.utf8_lossy(), @dot).map(((x, y)) => {
     (left, top) = (x - 2 * @dot, y - 2 * @dot)
-    Rect { left, top, right: left + (6 * head.name.size + 3) * @dot, bottom: top + 13 * @dot }
+    Rect { left, top, right: left + (6 * well.name.size + 3) * @dot, bottom: top + 13 * @dot }
   })
 
   // It may also be the start of a longer name, whose plate has no edge there.
@@ -138,16 +138,16 @@ fn Field.plate_of(self, head: Wellhead) -> Rect {
 }
 
 // Whether a place is on a top that has been made `factor` times as large.
-fn is_on_top(head: Wellhead, x: F64, y: F64, factor: F64 = 1.0) -> Bool {
-  across = (x - head.center.x) / max(factor * head.radius, 0.5)
-  down = (y - head.center.y) / max(factor * head.rise, 0.5)
+fn is_on_top(top: Top, x: F64, y: F64, factor: F64 = 1.0) -> Bool {
+  across = (x - top.center.x) / max(factor * top.radius, 0.5)
+  down = (y - top.center.y) / max(factor * top.rise, 0.5)
   across * across + down * down <= 1.0
 }
 
 fn Field.expect_no_top_covered(self) {
-  for plate in @heads.map(head => @plate_of(head)) {
-    expect every head in @heads, x in plate.left..plate.right, y in plate.top..plate.bottom {
-      not is_on_top(head, F64(x) + 0.5, F64(y) + 0.5)
+  for plate in @named.map(well => @plate_of(well)) {
+    expect every well in @named, x in plate.left..plate.right, y in plate.top..plate.bottom {
+      not is_on_top(well.top, F64(x) + 0.5, F64(y) + 0.5)
     }
   }
 }
@@ -157,10 +157,10 @@ test "in a picture with room to spare, no name covers any of a top" (seed: u32) 
   field = Field(seed, side, count: 3, width: 1 + Int(seed / 5) % (side / 4), spread: 25.0)
 
   // A name is only left out if the end of any line to it would touch another top.
-  expect every head in field.unnamed {
-    field.heads.any(other => {
-      offset = (head.center - other.center).abs()
-      offset.x < other.radius + 3.0 and offset.y < other.rise + 3.0
+  expect every well in field.unnamed {
+    field.named.any(other => {
+      offset = (well.top.center - other.top.center).abs()
+      offset.x < other.top.radius + 3.0 and offset.y < other.top.rise + 3.0
     })
   }
 
@@ -169,7 +169,7 @@ test "in a picture with room to spare, no name covers any of a top" (seed: u32) 
 
 test "a name that has to move onto its own top still gets a line" {
   var picture = blank(60, 60)
-  expect add(edit picture, [], [head_at("mill", 30, 30, radius: 99.0)]).is_empty()
+  expect add(edit picture, [], [well_at("mill", 30, 30, radius: 99.0)]).is_empty()
   [(left, top)] = places_of(picture, "mill") else panic("it's written once")
   expect ink_from(picture, (30, 30)).has((left - 2, top - 2))
 }
@@ -194,19 +194,20 @@ fn is_within(area: Rect, x: Int, y: Int, margin: Int = 0) -> Bool {
 // Follows each name's line, as a reader would. Those of tops that overlap may join, and are
 // skipped.
 fn Field.expect_no_tangle(self) {
-  plates = @heads.map(head => @plate_of(head))
-  for at, head in @heads {
-    overlaps = @heads.count(other => {
-      is_on_top(head, other.center.x, other.center.y, factor: 1.0 + other.radius / head.radius)
+  plates = @named.map(well => @plate_of(well))
+  for at, well in @named {
+    overlaps = @named.count(other => {
+      Top { center, radius, .. } = other.top
+      is_on_top(well.top, center.x, center.y, factor: 1.0 + radius / well.top.radius)
     })
 
     if overlaps > 1 { continue }
     for (x, y) in touched_from(@picture, (plates[at].left, plates[at].top)) {
       if is_within(plates[at], x, y, margin: 1) { continue }
-      for other_at, other in @heads {
+      for other_at, other in @named {
         if other_at == at { continue }
         expect not is_within(plates[other_at], x, y)
-        expect not is_on_top(other, F64(x) + 0.5, F64(y) + 0.5)
+        expect not is_on_top(other.top, F64(x) + 0.5, F64(y) + 0.5)
       }
     }
   }
@@ -215,14 +216,14 @@ fn Field.expect_no_tangle(self) {
 test "five wells in a row are all named, and each line leads to just one" {
   from = Viewpoint { bearing: 180.0, elevation: 0.0 }
   field = Field.of(well_fields.five_in_a_row, from, each((1600, 1200), (800, 600)), 8)
-  expect field.heads.size == 5
+  expect field.named.size == 5
   field.expect_no_tangle()
 }
 
 test "no line in a field of wells passes under another's name" {
   from = Viewpoint { bearing: 155.0, elevation: 15.0 }
   field = Field.of(well_fields.scattered, from, (1600, 1200), 0)
-  expect field.heads.size >= 24
+  expect field.named.size >= 24
   field.expect_no_top_covered()
   field.expect_no_tangle()
 }
@@ -230,6 +231,6 @@ test "no line in a field of wells passes under another's name" {
 test "however wells crowd, no line touches another's name, line or top" (seed: u32) {
   (side, count) = (if seed % 5 == 0 { 601 } else { 160 }, 2 + Int(seed / 5) % 13)
   field = Field(seed, side, count, width: Int(seed / 7) % 11, spread: F64(5 + seed % 37))
-  expect field.heads.size > 0
+  expect field.named.size > 0
   field.expect_no_tangle()
 }

@@ -86,11 +86,11 @@ fn finished_view(parsed: Scene, options: Draw) -> (Picture, List<LeftOut>) fails
   if not options.labels { return (picture, []) }
 
   bounds = Rect { left: 0, top: 0, right: picture.width, bottom: picture.height }
-  heads = camera.tops_in_sight(parsed, options.viewpoint(), bounds, options.well_width) catch e {
+  wells = camera.tops_in_sight(parsed, options.viewpoint(), bounds, options.well_width) catch e {
     fail :bad_scene("{e}")
   }
 
-  left_out = labels.add(edit picture, parsed.materials, heads)
+  left_out = labels.add(edit picture, parsed.materials, wells)
   (picture, left_out)
 }
 

@@ -1,9 +1,12 @@
 // A well's top as it's shown, which is an ellipse. Lengths are in pixels.
 import vectors { Vec2, vec2 }
 import ./rect { Rect }
+import ./scene { Name }
 
 // It reaches `radius` to each side of its center, and `rise` above and below.
 pub data Top { center: Vec2<F64>, radius: F64, rise: F64 }
+
+pub data NamedTop { name: Name, top: Top }
 
 pub fn to_pixel(place: F64) -> Int {
   place.floor().to_int() else panic("a drawn well is in reach")
