@@ -32,7 +32,7 @@ test "the key grows with the picture's shorter side, and changes nothing outside
 }
 
 fn well_at(name: Str, x: Int, y: Int, radius: F64 = 4.0) -> NamedTop {
-  NamedTop { name: name.bytes, top: Top { center: pixel_center(x, y), radius, rise: radius } }
+  NamedTop { name: name.bytes, top: Top { center: tops.pixel_center(x, y), radius, rise: radius } }
 }
 
 test "a name at home has no line, and changes nothing outside its plate" {

@@ -1,5 +1,6 @@
 // Where a well's top is, on the grid of the font's dots.
 import ./leaders
+import ./pen { Pen }
 import ./rect
 import ./tops
 
@@ -14,7 +15,7 @@ pub fn Site.new(top: tops.Top, dot: Dot) -> Site {
   (x, y) = (dot_at(top.center.x, dot), dot_at(top.center.y, dot))
   head = rect.Rect { left: x, top: y, right: x + 1, bottom: y + 1 }
   center = (tops.to_pixel(top.center.x), tops.to_pixel(top.center.y))
-  tip = leaders.Leader { from: center, to: center, thickness: 3 * stroke(dot) }
+  tip = leaders.Leader { from: center, to: center, thickness: Pen { dot }.edged_stroke() }
   Site { top, dot, head, rim: dot_at(top.center.y - top.rise, dot), tip }
 }
 
@@ -32,9 +33,6 @@ pub fn Site.rows(self, page: rect.Rect) -> List<rect.Rect> {
 
   found
 }
-
-// How many pixels thick a black line is.
-pub fn stroke(dot: Dot) -> Int { dot.ceil_div(3) }
 
 // The box around the top, with this many more dots on each side.
 pub fn Site.grown_box(self, across: Int, down: Int) -> rect.Rect {
