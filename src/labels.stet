@@ -5,7 +5,7 @@ import ./pen { Pen }
 import ./rect { Rect }
 import ./render { Picture }
 import ./scene { Material, Name }
-import ./tags { Request, Tag }
+import ./names/tags { Request, Tag }
 import ./tops { NamedTop, Top }
 import ./sites
 

@@ -1,11 +1,12 @@
 // Finds a place for each well's name. Lengths are in the font's dots.
-import ./font
-import ./leaders { Leader }
-import ./rect { Position, Rect }
+import ../font
+import ../leaders { Leader }
+import ../rect { Position, Rect }
 import ./room { Room }
-import ./scene { Name }
-import ./tops { Top }
-import ./sites
+import ./rounds { Round, shortest_line }
+import ../scene { Name }
+import ../tops { Top }
+import ../sites
 
 pub data Request { name: Name, site: sites.Site }
 
@@ -43,19 +44,14 @@ fn Tag.tangles(self, other: Tag) -> Bool {
   @line() is some(line) and other.obstructs(line, @site.top)
 }
 
-// The tops that names keep off. Each case is for the names that the one before had no room for.
-type Spared = every_top | named_tops | no_top
-
 pub data Layout { tags: List<Tag>, left_out: List<Request> }
 
 pub const padding = 2
 const plate_height = font.height + 2 * padding
 
-// How far a plate keeps from other things. A line needs room to be seen, even if it leads under the
-// key.
+// How far a plate keeps from other things.
 const plate_clearance = 1
 const head_clearance = 2
-const shortest_line = 5
 
 fn plate_width(name: [u8]) -> Size { font.width(font.spell(name)) + 2 * padding }
 
@@ -115,16 +111,22 @@ pub fn lay_out(requests: [Request], page: Rect, key: Rect?) -> Layout {
         and best.count(name) == latest.count(name)
     }
 
-    if best.left_out.is_empty() or requests.size > max_considered { break }
+    if best.left_out.is_empty() or requests.size > max_wells_retried { break }
     latest = in_order(latest.unnamed_first(), page, key)
     if latest.tags.size > best.tags.size { best = latest }
   }
 
-  best.fill(page, key, :no_top)
+  best.fill(page, key, :over_any_top)
   best
 }
 
 const retries = 8
+
+// Each retry places every name again, which would be slow with more wells than this.
+const max_wells_retried = 64
+
+// So that a crowd is quick to place, a name makes way for only this many of the wells after it.
+const look_ahead = 64
 
 fn Layout.unnamed_first(take self) -> List<Request> {
   claim every name: Name {
@@ -142,27 +144,27 @@ fn in_order(requests: [Request], page: Rect, key: Rect?) -> Layout {
   }
 
   var layout = Layout { tags: [], left_out: requests }
-  layout.fill(page, key, :every_top)
-  layout.fill(page, key, :named_tops)
+  layout.fill(page, key, :off_every_top)
+  layout.fill(page, key, :off_named_tops)
   layout
 }
 
 // Places as many more names as fit without covering the tops that are spared.
-fn Layout.fill(edit self, page: Rect, key: Rect?, spared: Spared) {
+fn Layout.fill(edit self, page: Rect, key: Rect?, round: Round) {
   proved require are_apart(@tags, page, key) and are_untangled(@tags)
   claim are_apart(@tags, page, key) and are_untangled(@tags)
   claim every name: Name { @count(name) == (old self).count(name) }
 
   var free = room_around(@tags, page, key)
-  if spared == :every_top {
+  if round.spares_waiting_tops {
     for request in @left_out {
       for row in request.site.rows(page) { free.block(row, head_clearance) }
     }
   }
 
   // No name is moved until the others have had the chance to stay at home.
-  @place(edit free, spared, is_moved: false)
-  @place(edit free, spared, is_moved: true)
+  @place(edit free, round, is_moved: false)
+  @place(edit free, round, is_moved: true)
 }
 
 fn room_around(placed: [Tag], page: Rect, key: Rect?) -> Room {
@@ -198,7 +200,7 @@ fn Tag.take_room(self, edit free: Room) {
 }
 
 // Gives each name that's still left out another try.
-fn Layout.place(edit self, edit free: Room, spared: Spared, is_moved: Bool) {
+fn Layout.place(edit self, edit free: Room, round: Round, is_moved: Bool) {
   proved require are_untangled(@tags)
   claim are_untangled(@tags)
   claim every page: Rect, key: Rect? {
@@ -224,12 +226,12 @@ fn Layout.place(edit self, edit free: Room, spared: Spared, is_moved: Bool) {
           + waiting[..done].count(tried => tried.name == name)
     }
 
-    found = if spared == :no_top and not request.may_cover_tops(free, @tags) {
+    found = if not round.spares_named_tops and not request.may_cover_tops(free, @tags) {
       none
     } else if is_moved {
-      request.elsewhere(free, @tags, waiting[done + 1..].first_items(max_considered), spared)
+      request.elsewhere(free, @tags, waiting[done + 1..].first_items(look_ahead), round)
     } else {
-      request.at_home(free, @tags, spared)
+      request.at_home(free, @tags, round)
     }
 
     if found is some(tag) {
@@ -251,14 +253,15 @@ fn Request.may_cover_tops(self, free: Room, placed: [Tag]) -> Bool {
   var choice = Tag { name: @name, site: @site, plate: area, is_moved: true }
   free.plates(width, area).all(plate => {
     choice.plate = plate
-    not choice.has_room_for_line(:named_tops) or placed.any(other => choice.covers(other.site.top))
+    not choice.has_room_for_line(:off_named_tops)
+      or placed.any(other => choice.covers(other.site.top))
   })
 }
 
-fn Request.at_home(self, free: Room, placed: [Tag], spared: Spared) -> Tag? {
+fn Request.at_home(self, free: Room, placed: [Tag], round: Round) -> Tag? {
   claim if result is some(tag) { free.fits(tag.plate) and tag.name == @name }
   claim if result is some(tag) {
-    every other in placed { not tag.clashes(other, spared) }
+    every other in placed { not tag.clashes(other, round) }
   }
 
   width = plate_width(@name)
@@ -267,14 +270,14 @@ fn Request.at_home(self, free: Room, placed: [Tag], spared: Spared) -> Tag? {
 
   plate = Rect { left, top, right: left + width, bottom: top + free.plate_height }
   home = Tag { name: @name, site: @site, plate, is_moved: false }
-  if placed.any(other => home.clashes(other, spared)) { none } else { home }
+  if placed.any(other => home.clashes(other, round)) { none } else { home }
 }
 
 // The best place that's near the well. `later` has the wells whose names will be moved next.
-fn Request.elsewhere(self, free: Room, placed: [Tag], later: [Request], spared: Spared) -> Tag? {
+fn Request.elsewhere(self, free: Room, placed: [Tag], later: [Request], round: Round) -> Tag? {
   claim if result is some(tag) { free.fits(tag.plate) and tag.name == @name }
   claim if result is some(tag) {
-    every other in placed { not tag.clashes(other, spared) }
+    every other in placed { not tag.clashes(other, round) }
   }
 
   // In a crowd, most wells are under a name or a line, and that saves a search.
@@ -285,7 +288,7 @@ fn Request.elsewhere(self, free: Room, placed: [Tag], later: [Request], spared: 
   waiting = later.map(request => request.site).filter(site => site.head.overlaps(area))
   all = waiting + placed.map(tag => tag.site).filter(site => site.head.overlaps(area))
   var avoided = waiting.map(site => site.top)
-  avoided.retain(top => spared == :every_top and not top.overlaps(@site.top))
+  avoided.retain(top => round.spares_waiting_tops and not top.overlaps(@site.top))
 
   var best: Tag? = none, least = Int.max_value()
   var blockers = List<Size>(), touched = List<Size>()
@@ -298,8 +301,8 @@ fn Request.elsewhere(self, free: Room, placed: [Tag], later: [Request], spared: 
     }
 
     line = choice.line() else panic("it's moved")
-    if choice.has_room_for_line(spared)
-        and not any_recalled(placed, edit blockers, other => choice.clashes(other, spared))
+    if choice.has_room_for_line(round)
+        and not any_recalled(placed, edit blockers, other => choice.clashes(other, round))
         and not any_recalled(avoided, edit touched, top => line.touches_top(top)) {
       (best, least) = (choice, @cost(choice, waiting, all))
     }
@@ -338,18 +341,15 @@ fn Request.surroundings(self) -> Rect {
   @site.grown_box(max_distance + plate_width(@name), max_distance + plate_height)
 }
 
-fn Tag.has_room_for_line(self, spared: Spared) -> Bool {
-  distance(@plate, @site.head) >= shortest_line and match spared {
-    :every_top => not @covers(@site.top, shortest_line)
-    :named_tops => not @covers(@site.top)
-    :no_top => true
-  }
+fn Tag.has_room_for_line(self, round: Round) -> Bool {
+  distance(@plate, @site.head) >= shortest_line
+    and not (round.own_top_margin is some(margin) and @covers(@site.top, margin))
 }
 
-fn Tag.clashes(self, other: Tag, spared: Spared) -> Bool {
+fn Tag.clashes(self, other: Tag, round: Round) -> Bool {
   @tangles(other)
     or other.tangles(self)
-    or (spared != :no_top and (@covers(other.site.top) or other.covers(@site.top)))
+    or (round.spares_named_tops and (@covers(other.site.top) or other.covers(@site.top)))
 }
 
 // How many columns or rows lie between two rectangles, whichever is more.
@@ -360,10 +360,6 @@ fn distance(a: Rect, b: Rect) -> Int {
 // A name would rather move this much further than hang over its column, stand beside another well,
 // or stand straight above or below one that still needs a line.
 const detour = 60
-
-// So that a crowd is still quick to place, a name looks ahead to only this many wells, and no more
-// than this are tried in other orders.
-const max_considered = 64
 
 // `all` has every well nearby, and `waiting` those that have no name yet.
 fn Request.cost(self, choice: Tag, waiting: [sites.Site], all: [sites.Site]) -> Int {

@@ -1,5 +1,5 @@
 // The room that's left on a page, for plates that all have one height.
-import ./rect { Position, Rect }
+import ../rect { Position, Rect }
 
 // `right` is just outside it.
 data Gap { left: Position, right: Position }

@@ -1,4 +1,4 @@
-import ./sites
+import ../sites
 
 const sheet = Rect { left: 0, top: 0, right: 200, bottom: 100 }
 
