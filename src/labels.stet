@@ -5,6 +5,7 @@ import ./pen { Pen }
 import ./rect { Rect }
 import ./render { Picture }
 import ./scene { Material, Name }
+import ./names/layout
 import ./names/tags { Request, Tag }
 import ./tops { NamedTop, Top }
 import ./sites
@@ -39,7 +40,7 @@ pub fn add(edit picture: Picture, materials: [Material], wells: [NamedTop]) -> L
   page = Rect { left: 0, top: 0, right: picture.width / dot, bottom: picture.height / dot }
   legend = key.lay_out(materials, page)
   requests = wells.map(well => Request { name: well.name, site: sites.Site(well.top, dot) })
-  names = tags.lay_out(requests, page, legend.plate)
+  names = layout.lay_out(requests, page, legend.plate)
 
   pen = Pen { dot }
   draw_lines(edit picture, names.tags, pen)

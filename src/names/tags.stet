@@ -40,18 +40,16 @@ fn Tag.obstructs(self, line: Leader, top: Top) -> Bool {
   line.touches_top(@site.top) or (@line() is some(own) and line.touches_line(own))
 }
 
-fn Tag.tangles(self, other: Tag) -> Bool {
+pub fn Tag.tangles(self, other: Tag) -> Bool {
   @line() is some(line) and other.obstructs(line, @site.top)
 }
 
-pub data Layout { tags: List<Tag>, left_out: List<Request> }
-
 pub const padding = 2
-const plate_height = font.height + 2 * padding
+pub const plate_height = font.height + 2 * padding
 
 // How far a plate keeps from other things.
 const plate_clearance = 1
-const head_clearance = 2
+pub const head_clearance = 2
 
 fn plate_width(name: [u8]) -> Size { font.width(font.spell(name)) + 2 * padding }
 
@@ -60,124 +58,7 @@ fn Request.home(self, width: Size) -> (Int, Int) {
   (@site.head.left - width / 2, @site.rim - head_clearance - plate_height)
 }
 
-spec fn is_usable(plate: Rect, page: Rect, key: Rect?) -> Bool {
-  plate.right <= page.right
-    and plate.bottom <= page.bottom
-    and not (key is some(taken) and plate.overlaps(taken))
-}
-
-// Each plate is wholly on the page, and clear of the key and the others.
-spec fn are_apart(placed: [Tag], page: Rect, key: Rect?) -> Bool {
-  every at, tag in placed {
-    is_usable(tag.plate, page, key)
-      and every before in 0..at { not tag.plate.overlaps(placed[before].plate) }
-  }
-}
-
-// No line touches another well's name, nor its line or top unless their tops overlap.
-spec fn are_untangled(placed: [Tag]) -> Bool {
-  every later in 0..placed.size, earlier in 0..later {
-    not placed[later].tangles(placed[earlier]) and not placed[earlier].tangles(placed[later])
-  }
-}
-
-spec fn keeps_clear(free: Room, placed: [Tag], page: Rect, key: Rect?) -> Bool {
-  free.plate_height == plate_height and every plate: Rect {
-    if free.fits(plate) {
-      is_usable(plate, page, key) and every tag in placed { not plate.overlaps(tag.plate) }
-    }
-  }
-}
-
-spec fn Layout.count(self, name: Name) -> Int {
-  @tags.count(tag => tag.name == name) + @left_out.count(request => request.name == name)
-}
-
-pub fn lay_out(requests: [Request], page: Rect, key: Rect?) -> Layout {
-  claim are_apart(result.tags, page, key) and are_untangled(result.tags)
-
-  // Each name is either placed or left out, once.
-  claim every name: Name {
-    result.count(name) == requests.count(request => request.name == name)
-  }
-
-  var latest = in_order(requests.sorted_by(request => request.site.head.top), page, key)
-  var best = latest
-
-  // The first names can hem a well in, so those that were left out get a turn to go first.
-  for _ in 0..retries {
-    invariant every name: Name {
-      latest.count(name) == requests.count(request => request.name == name)
-        and best.count(name) == latest.count(name)
-    }
-
-    if best.left_out.is_empty() or requests.size > max_wells_retried { break }
-    latest = in_order(latest.unnamed_first(), page, key)
-    if latest.tags.size > best.tags.size { best = latest }
-  }
-
-  best.fill(page, key, :over_any_top)
-  best
-}
-
-const retries = 8
-
-// Each retry places every name again, which would be slow with more wells than this.
-const max_wells_retried = 64
-
-// So that a crowd is quick to place, a name makes way for only this many of the wells after it.
-const look_ahead = 64
-
-fn Layout.unnamed_first(take self) -> List<Request> {
-  claim every name: Name {
-    result.count(request => request.name == name) == @count(name)
-  }
-
-  @left_out + @tags.map(tag => Request { name: tag.name, site: tag.site })
-}
-
-// No name covers a named well's top.
-fn in_order(requests: [Request], page: Rect, key: Rect?) -> Layout {
-  claim are_apart(result.tags, page, key) and are_untangled(result.tags)
-  claim every name: Name {
-    result.count(name) == requests.count(request => request.name == name)
-  }
-
-  var layout = Layout { tags: [], left_out: requests }
-  layout.fill(page, key, :off_every_top)
-  layout.fill(page, key, :off_named_tops)
-  layout
-}
-
-// Places as many more names as fit without covering the tops that are spared.
-fn Layout.fill(edit self, page: Rect, key: Rect?, round: Round) {
-  proved require are_apart(@tags, page, key) and are_untangled(@tags)
-  claim are_apart(@tags, page, key) and are_untangled(@tags)
-  claim every name: Name { @count(name) == (old self).count(name) }
-
-  var free = room_around(@tags, page, key)
-  if round.spares_waiting_tops {
-    for request in @left_out {
-      for row in request.site.rows(page) { free.block(row, head_clearance) }
-    }
-  }
-
-  // No name is moved until the others have had the chance to stay at home.
-  @place(edit free, round, is_moved: false)
-  @place(edit free, round, is_moved: true)
-}
-
-fn room_around(placed: [Tag], page: Rect, key: Rect?) -> Room {
-  claim keeps_clear(result, placed, page, key)
-
-  var free = Room(page.right, page.bottom, plate_height)
-  if key is some(plate) { free.block(plate, shortest_line) }
-  for tag in placed { tag.take_room(edit free) }
-
-  free
-}
-
-fn Tag.take_room(self, edit free: Room) {
+pub fn Tag.take_room(self, edit free: Room) {
   claim free.plate_height == old free.plate_height
   claim every plate: Rect {
     if free.fits(plate) { (old free).fits(plate) and not plate.overlaps(@plate) }
@@ -199,53 +80,9 @@ fn Tag.take_room(self, edit free: Room) {
   free.block(@plate, plate_clearance)
 }
 
-// Gives each name that's still left out another try.
-fn Layout.place(edit self, edit free: Room, round: Round, is_moved: Bool) {
-  proved require are_untangled(@tags)
-  claim are_untangled(@tags)
-  claim every page: Rect, key: Rect? {
-    if are_apart(old @tags, page, key) and keeps_clear(old free, old @tags, page, key) {
-      are_apart(@tags, page, key) and keeps_clear(free, @tags, page, key)
-    }
-  }
-
-  claim every name: Name { @count(name) == (old self).count(name) }
-
-  waiting = replace(edit @left_out, [])
-  for done, request in waiting {
-    invariant are_untangled(@tags)
-    invariant every page: Rect, key: Rect? {
-      if are_apart(old @tags, page, key) and keeps_clear(old free, old @tags, page, key) {
-        are_apart(@tags, page, key) and keeps_clear(free, @tags, page, key)
-      }
-    }
-
-    invariant every name: Name {
-      @count(name)
-        == (old @tags).count(tag => tag.name == name)
-          + waiting[..done].count(tried => tried.name == name)
-    }
-
-    found = if not round.spares_named_tops and not request.may_cover_tops(free, @tags) {
-      none
-    } else if is_moved {
-      request.elsewhere(free, @tags, waiting[done + 1..].first_items(look_ahead), round)
-    } else {
-      request.at_home(free, @tags, round)
-    }
-
-    if found is some(tag) {
-      tag.take_room(edit free)
-      @tags.push(tag)
-    } else {
-      @left_out.push(request)
-    }
-  }
-}
-
 // Only a lack of room is reason to cover a named top, and not a lack of ways for a line to go. A
 // well whose own top has been covered may still be named.
-fn Request.may_cover_tops(self, free: Room, placed: [Tag]) -> Bool {
+pub fn Request.may_cover_tops(self, free: Room, placed: [Tag]) -> Bool {
   if placed.any(other => other.covers(@site.top)) { return true }
 
   width = plate_width(@name)
@@ -258,7 +95,7 @@ fn Request.may_cover_tops(self, free: Room, placed: [Tag]) -> Bool {
   })
 }
 
-fn Request.at_home(self, free: Room, placed: [Tag], round: Round) -> Tag? {
+pub fn Request.at_home(self, free: Room, placed: [Tag], round: Round) -> Tag? {
   claim if result is some(tag) { free.fits(tag.plate) and tag.name == @name }
   claim if result is some(tag) {
     every other in placed { not tag.clashes(other, round) }
@@ -274,7 +111,7 @@ fn Request.at_home(self, free: Room, placed: [Tag], round: Round) -> Tag? {
 }
 
 // The best place that's near the well. `later` has the wells whose names will be moved next.
-fn Request.elsewhere(self, free: Room, placed: [Tag], later: [Request], round: Round) -> Tag? {
+pub fn Request.elsewhere(self, free: Room, placed: [Tag], later: [Request], round: Round) -> Tag? {
   claim if result is some(tag) { free.fits(tag.plate) and tag.name == @name }
   claim if result is some(tag) {
     every other in placed { not tag.clashes(other, round) }
@@ -353,7 +190,7 @@ fn Tag.clashes(self, other: Tag, round: Round) -> Bool {
 }
 
 // How many columns or rows lie between two rectangles, whichever is more.
-fn distance(a: Rect, b: Rect) -> Int {
+pub fn distance(a: Rect, b: Rect) -> Int {
   max(max(a.left - b.right, b.left - a.right), max(a.top - b.bottom, b.top - a.bottom))
 }
 

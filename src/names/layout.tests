@@ -1,4 +1,7 @@
+import ../rect { Position }
 import ../sites
+import ../tops { Top }
+import ./tags { distance }
 
 const sheet = Rect { left: 0, top: 0, right: 200, bottom: 100 }
 
