@@ -1,14 +1,14 @@
 // Letters a finished view. The letters are black on white plates, so any background will do.
 import ./font
+import ./grid { Grid }
 import ./key { Key }
 import ./pen { Pen }
 import ./rect { Rect }
 import ./render { Picture }
 import ./scene { Material, Name }
 import ./names/layout
-import ./names/tags { Request, Tag }
+import ./names/tags { NamedTag }
 import ./tops { NamedTop, Top }
-import ./sites
 
 pub type LeftOut = material(Name) | well(Name)
 
@@ -20,9 +20,6 @@ pub LeftOut is Shown {
     }
   }
 }
-
-// At most this many of the font's dots span the picture's shorter side.
-const dots_per_side = 600
 
 // The map and the summary are made from these parts alone.
 spec fn differ_only_in_color(a: Picture, b: Picture) -> Bool {
@@ -36,31 +33,30 @@ spec fn differ_only_in_color(a: Picture, b: Picture) -> Bool {
 pub fn add(edit picture: Picture, materials: [Material], wells: [NamedTop]) -> List<LeftOut> {
   claim differ_only_in_color(picture, old picture)
 
-  dot = min(picture.width, picture.height).ceil_div(dots_per_side)
-  page = Rect { left: 0, top: 0, right: picture.width / dot, bottom: picture.height / dot }
-  legend = key.lay_out(materials, page)
-  requests = wells.map(well => Request { name: well.name, site: sites.Site(well.top, dot) })
-  names = layout.lay_out(requests, page, legend.plate)
+  grid = Grid.of_picture(picture.width, picture.height)
+  legend = key.lay_out(materials, grid.page)
+  names = layout.lay_out(wells, grid, legend.plate)
 
-  pen = Pen { dot }
+  pen = Pen { dot: grid.dot }
   draw_lines(edit picture, names.tags, pen)
   draw_key(edit picture, legend, pen)
-  for tag in names.tags { draw_name(edit picture, tag.name, tag.plate, pen) }
+  for named in names.tags { draw_name(edit picture, named.name, named.tag.plate, pen) }
 
-  unnamed = names.left_out.map(request => copy request.name).sorted()
+  unnamed = names.left_out.map(well => copy well.name).sorted()
   legend.left_out.map(name => LeftOut.material(name)) + unnamed.map(name => LeftOut.well(name))
 }
 
 // A line stops at its well's rim, unless that would leave no line, or leave it unclear which of two
 // tops is meant.
-fn stop_for(tag: Tag, placed: [Tag]) -> Top? {
-  top = tag.site.top
-  is_shared = placed.any(other => other.site.top.overlaps(top) and other.name != tag.name)
-  if is_shared or tag.covers(top) { none } else { top }
+fn stop_for(named: NamedTag, placed: [NamedTag]) -> Top? {
+  top = named.tag.top
+  is_shared = placed.any(other => other.tag.top.overlaps(top) and other.name != named.name)
+  if is_shared or named.tag.covers(top) { none } else { top }
 }
 
-fn draw_lines(edit picture: Picture, placed: [Tag], pen: Pen) {
-  pen.draw_lines(edit picture, placed.filter_map(tag => (try tag.line(), stop_for(tag, placed))))
+fn draw_lines(edit picture: Picture, placed: [NamedTag], pen: Pen) {
+  lines = placed.filter_map(named => (try named.tag.line, stop_for(named, placed)))
+  pen.draw_lines(edit picture, lines)
 }
 
 fn draw_key(edit picture: Picture, legend: Key, pen: Pen) {

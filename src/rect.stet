@@ -1,4 +1,4 @@
-// Rectangles of pixels.
+// Rectangles on a grid, whose cells are either pixels or the font's dots.
 
 // The most pixels along a side of a picture.
 pub const max_side = 16_384
@@ -13,7 +13,7 @@ pub fn Rect.width(self) -> Position { @right - @left }
 pub fn Rect.height(self) -> Position { @bottom - @top }
 pub fn Rect.area(self) -> Size { @width() * @height() }
 
-// A pixel's index, counting along the rows from the top left.
+// A cell's index, counting along the rows from the top left.
 pub fn Rect.index_of(self, x: Position, y: Position) -> Size {
   proved require @has(x, y)
   claim result < @area() and @x_at(result) == x and @y_at(result) == y
@@ -48,13 +48,18 @@ pub fn Rect.overlaps(self, other: Rect) -> Bool {
   @left < other.right and other.left < @right and @top < other.bottom and other.top < @bottom
 }
 
+// How many columns or rows lie between the two, whichever is more.
+pub fn Rect.distance_to(self, other: Rect) -> Int {
+  max(max(@left - other.right, other.left - @right), max(@top - other.bottom, other.top - @bottom))
+}
+
 // Cuts across the longer side.
 pub fn Rect.halves(self) -> (Rect, Rect)? {
-  // Splitting ends, and only at a single pixel.
+  // Splitting ends, and only at a single cell.
   claim (result is none) == (@width() == 1 and @height() == 1)
   claim if result is some((a, b)) { a.area() < @area() and b.area() < @area() }
 
-  // No pixel is lost, gained or drawn twice.
+  // No cell is lost, gained or in both halves.
   claim if result is some((a, b)) {
     every x: Int, y: Int { Int(a.has(x, y)) + Int(b.has(x, y)) == Int(@has(x, y)) }
   }

@@ -14,6 +14,8 @@ pub fn to_pixel(place: F64) -> Int {
 
 pub fn pixel_center(x: Int, y: Int) -> Vec2<F64> { vec2(F64(x) + 0.5, F64(y) + 0.5) }
 
+pub fn Top.center_pixel(self) -> (Int, Int) { (to_pixel(@center.x), to_pixel(@center.y)) }
+
 // This doesn't divide, since a top has no rise from the side.
 pub fn Top.has(self, place: Vec2<F64>) -> Bool {
   offset = (place - @center).abs()

@@ -1,4 +1,6 @@
 // What a name may cover. Each round is for the names that the one before had no place for.
+import ../grid { Grid }
+import ./tags { Tag }
 
 // A line needs this many dots to be seen, even if it leads under the key.
 pub const shortest_line = 5
@@ -9,4 +11,15 @@ pub table Round  | spares_waiting_tops: Bool | spares_named_tops: Bool | own_top
   off_every_top  | true                      | true                    | shortest_line
   off_named_tops | false                     | true                    | 0
   over_any_top   | false                     | false                   | none
+}
+
+pub fn Round.finds_clash(self, tag: Tag, other: Tag) -> Bool {
+  tag.tangles(other)
+    or other.tangles(tag)
+    or (@spares_named_tops and (tag.covers(other.top) or other.covers(tag.top)))
+}
+
+pub fn Round.leaves_room_for_line(self, tag: Tag, grid: Grid) -> Bool {
+  tag.plate.distance_to(grid.center_of(tag.top)) >= shortest_line
+    and not (@own_top_margin is some(margin) and tag.covers(tag.top, margin * grid.dot))
 }
