@@ -2,6 +2,8 @@
 import ../grid { Grid }
 import ../rect { Rect }
 import ../tops { NamedTop, Top }
+import ./costs { Costs }
+import ./obstacles { Obstacles }
 import ./room { Room }
 import ./rounds { Round, shortest_line }
 import ./tags { NamedTag, Tag, plate_height, top_clearance }
@@ -41,22 +43,17 @@ pub fn Search.elsewhere(self, later: [NamedTop]) -> Tag? {
 
   area = @surroundings()
   waiting = @centered_in(area, later.map(well => well.top))
-  all = waiting + @centered_in(area, @placed.map(other => other.tag.top))
-  avoided = waiting.filter(top => @round.spares_waiting_tops and not top.overlaps(@top))
+  named = @centered_in(area, @placed.map(other => other.tag.top))
+  costs = Costs(@top, @home(), waiting, named, @grid)
+  var obstacles = Obstacles(@top, @round, @placed, waiting)
 
   var best: Tag? = none, least = Int.max_value()
-  var blockers = List<Size>(), touched = List<Size>()
   for plate in @free.plates(@width, area) {
-    if best is not none and (@displacement(plate) >= least or @cost(plate, waiting, all) >= least) {
-      continue
-    }
+    if best is not none and not costs.is_below(plate, least) { continue }
 
     tag = Tag.moved(@top, plate, @grid)
-    line = tag.line else panic("it's moved")
-    if @round.leaves_room_for_line(tag, @grid)
-        and not any_recalled(@placed, edit blockers, other => @round.finds_clash(tag, other.tag))
-        and not any_recalled(avoided, edit touched, top => line.touches_top(top)) {
-      (best, least) = (tag, @cost(plate, waiting, all))
+    if @round.leaves_room_for_line(tag, @grid) and not obstacles.block(tag) {
+      (best, least) = (tag, costs.of(plate))
     }
   }
 
@@ -93,46 +90,4 @@ fn Search.surroundings(self) -> Rect {
 
 fn Search.centered_in(self, area: Rect, others: [Top]) -> List<Top> {
   others.filter(top => @grid.center_of(top).overlaps(area))
-}
-
-// Like `any`, but it first tries the items that passed before, since whatever is in the way of one
-// place is likely to be in the way of the next.
-fn any_recalled<T>(items: [T], edit recalled: List<Size>, passes: fn(T) -> Bool) -> Bool {
-  claim result == items.any(passes)
-
-  for rank in 0..recalled.size {
-    if passes(items[recalled[rank]]) {
-      recalled.swap(0, rank)
-      return true
-    }
-  }
-
-  // A forward search is vectorized, and then works out every part of the test for every item.
-  for at, item in reverse items {
-    if passes(item) {
-      recalled.push(at)
-      return true
-    }
-  }
-
-  false
-}
-
-// A name would rather move this much further than hang over its column, stand beside another well,
-// or stand straight above or below one that still needs a line.
-const detour = 60
-
-// `all` has every well nearby, and `waiting` those that have no name yet.
-fn Search.cost(self, plate: Rect, waiting: [Top], all: [Top]) -> Int {
-  (left, right) = (plate.left - top_clearance, plate.right + top_clearance)
-  hemmed_in = waiting.count(top => left <= @grid.center_of(top).left < right)
-  area = @grid.to_pixels(plate)
-  beside = all.count(top => top.reaches(area, 2 * shortest_line * @grid.dot))
-  @displacement(plate) + detour * (hemmed_in + beside)
-}
-
-fn Search.displacement(self, plate: Rect) -> Int {
-  (left, top) = @home()
-  moved = ((plate.left - left).pow(2) + (plate.top - top).pow(2)).isqrt()
-  moved + detour * Int(plate.top > @grid.center_of(@top).top)
 }
