@@ -38,9 +38,9 @@ pub fn add(edit picture: Picture, materials: [Material], wells: [NamedTop]) -> L
   names = layout.lay_out(wells, grid, legend.plate)
 
   pen = Pen { dot: grid.dot }
-  draw_lines(edit picture, names.tags, pen)
+  draw_lines(edit picture, names.sheet.placed, pen)
   draw_key(edit picture, legend, pen)
-  for named in names.tags { draw_name(edit picture, named.name, named.tag.plate, pen) }
+  for named in names.sheet.placed { draw_name(edit picture, named.name, named.tag.plate, pen) }
 
   unnamed = names.left_out.map(well => copy well.name).sorted()
   legend.left_out.map(name => LeftOut.material(name)) + unnamed.map(name => LeftOut.well(name))

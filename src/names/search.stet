@@ -34,6 +34,9 @@ pub fn Search.at_home(self) -> Tag? {
   if @placed.any(other => @round.finds_clash(tag, other.tag)) { none } else { tag }
 }
 
+// So that a crowd is quick to place, a name makes way for only this many of the wells after it.
+const look_ahead = 64
+
 // The best place that's near the well. `later` has the wells whose names will be moved next.
 pub fn Search.elsewhere(self, later: [NamedTop]) -> Tag? {
   claim if result is some(tag) { @allows(tag) }
@@ -42,7 +45,7 @@ pub fn Search.elsewhere(self, later: [NamedTop]) -> Tag? {
   if tags.is_cut_off(@top, @placed, @grid) or not @is_eligible() { return none }
 
   area = @surroundings()
-  waiting = @centered_in(area, later.map(well => well.top))
+  waiting = @centered_in(area, later.first_items(look_ahead).map(well => well.top))
   named = @centered_in(area, @placed.map(other => other.tag.top))
   costs = Costs(@top, @home(), waiting, named, @grid)
   var obstacles = Obstacles(@top, @round, @placed, waiting)
