@@ -1,10 +1,11 @@
 // Turns a scene's faces and wells into shaded triangles in the picture. The view has no
 // perspective, so two wells of one depth look equally long.
 import parallel
-import vectors { Vec3, is_finite, vec3 }
+import vectors { Vec3, is_finite, vec2, vec3 }
 import ./color
-import ./columns { Cylinder, WellWidth, Widening }
+import ./columns { WellWidth, Widening }
 import ./cover { CenterLine, Cover, Stretch }
+import ./cylinders { Axes, Cylinder }
 import ./fragment { Paint }
 import ./raster { Point, Triangle }
 import ./rect { Rect }
@@ -77,24 +78,6 @@ fn extent(size: Vec3<F64>, axis: Vec3<F64>) -> F64 { size.dot(axis.map(part => p
 fn Camera.project(self, place: Place) -> Point {
   offset = place - @target
   @center + vec3(offset.dot(@right), offset.dot(@down), offset.dot(@away))
-}
-
-// The same view, in axes that are moved to (x, y), and turned so that x runs to the viewer's right.
-fn Camera.facing(self, x: F64, y: F64) -> Camera {
-  across = @right.map(part => part / @scale)
-  Camera {
-    target: vec3(0.0, 0.0, @target.z),
-    center: @project(vec3(x, y, @target.z)),
-    right: turned(@right, across),
-    down: turned(@down, across),
-    away: turned(@away, across),
-    scale: @scale,
-  }
-}
-
-// A vector's parts in upright axes whose x is along a level unit vector.
-fn turned(vector: Vec3<F64>, x_axis: Vec3<F64>) -> Vec3<F64> {
-  vec3(vector.dot(x_axis), vector.dot(vec3(-x_axis.y, x_axis.x, 0.0)), vector.z)
 }
 
 fn Camera.outline(self, face: Face) -> [Point; 3] {
@@ -173,13 +156,40 @@ fn Camera.one_batch(self, faces: [Face], picture: Rect) -> List<Triangle> fails 
   faces.filter_map(face => @triangle(face, picture))
 }
 
-// A widened cylinder has to be exactly its width, or it could slip between two pixels' centers. In
-// axes of its own, it has a corner at each side of its outline, and no large x or y to round them.
 fn Camera.cylinder_triangles(self, cylinder: Cylinder, picture: Rect) -> List<Triangle>
     fails Unviewable {
-  if not cylinder.is_widened { return @one_batch(cylinder.faces(@scale), picture) }
-  faces = cylinder.at_origin().faces(@scale, east: -@right.y.atan2(@right.x))
-  @facing(cylinder.x, cylinder.y).one_batch(faces, picture)
+  (camera, axes) = @for_cylinder(cylinder)
+  camera.one_batch(axes.faces(cylinder), picture)
+}
+
+// The axes to draw a cylinder in, and the same view in those axes.
+//
+// A widened cylinder has to be exactly its width, or it could slip between two pixels' centers. So
+// its axes are moved to its center line, where there's no large x or y to round its corners.
+// They're also turned so that x runs to the viewer's right, which puts a corner at each side of its
+// outline.
+fn Camera.for_cylinder(self, cylinder: Cylinder) -> (Camera, Axes) {
+  Cylinder { x, y, .. } = cylinder
+  if not cylinder.is_widened {
+    return (self, Axes { center: vec2(x, y), east: 0.0, scale: @scale })
+  }
+
+  across = @right.map(part => part / @scale)
+  camera = Camera {
+    target: vec3(0.0, 0.0, @target.z),
+    center: @project(vec3(x, y, @target.z)),
+    right: turned(@right, across),
+    down: turned(@down, across),
+    away: turned(@away, across),
+    scale: @scale,
+  }
+
+  (camera, Axes { center: vec2(0.0, 0.0), east: -@right.y.atan2(@right.x), scale: @scale })
+}
+
+// A vector's parts in upright axes whose x is along a level unit vector.
+fn turned(vector: Vec3<F64>, x_axis: Vec3<F64>) -> Vec3<F64> {
+  vec3(vector.dot(x_axis), vector.dot(vec3(-x_axis.y, x_axis.x, 0.0)), vector.z)
 }
 
 fn Camera.opaque_outlines(self, scene: Scene) -> List<[Point; 3]> {

@@ -1,11 +1,9 @@
-// Turns a well into faces: a column, and a collar wherever it passes through something.
-import math { pi, tau }
-import vectors { Vec2, Vec3, vec2 }
+// What's shown of a well: a column, and a collar wherever it passes through something.
 import ./color
 import ./cover { Cover, Stretch }
-import ./fragment { Paint }
-import ./raster
-import ./scene { Face, MaterialId, Place, Scene, Well }
+import ./cylinders { Cylinder }
+import ./fragment
+import ./scene { Scene, Well }
 import ./well_log { Crossing, Row, WellLog }
 
 pub fn is_drawn(well: Well, scene: Scene) -> Bool { scene.materials[well.material].is_shown() }
@@ -27,29 +25,10 @@ pub fn Widening.shown_radius(self, well: Well) -> F64 {
   if @applies_to(well) { F64(@width) / 2.0 / @scale } else { well.radius }
 }
 
-// It's upright. `line` is its well's, in the scene.
-pub type Cylinder {
-  pub readonly x: F64,
-  pub readonly y: F64,
-  top: F64,
-  bottom: F64,
-  radius: F64,
-  pub readonly is_widened: Bool,
-  material: MaterialId,
-  paint: Paint,
-  line: Size,
-  top_end: End = :closed,
-  bottom_end: End = :closed,
-}
-
-// Cylinders that are joined make one body, with no surface inside it. A ring leaves a hole for a
-// narrower one.
-type End = closed | open | ring(hole_radius: F64)
-
 pub fn of_well(log: WellLog, hidden: Cover, scene: Scene, widening: Widening) -> List<Cylinder> {
   // However wide it's shown, a well keeps its center line.
   claim result.is_empty() == (scene.materials[log.well.material].paint.opacity() == 0)
-  claim every part in result { part.is_part_of(log.well, widening) }
+  claim every part in result { is_part_of(part, log.well, widening) }
 
   if not is_drawn(log.well, scene) { return [] }
 
@@ -59,7 +38,7 @@ pub fn of_well(log: WellLog, hidden: Cover, scene: Scene, widening: Widening) ->
   // A buried collar mustn't change a widened one, which is in sight. So each size is stacked by
   // itself, unless they're so alike that their flat sides could cross, and make stripes.
   growth = 2.0 * (widening.shown_radius(log.well) - log.well.radius) * widening.scale
-  if growth <= max_flat { return stretches + stacked(whole) }
+  if growth <= cylinders.max_flat { return stretches + stacked(whole) }
 
   wide = stacked(whole.filter(part => part.is_widened))
   thin = stacked(whole.filter(part => not part.is_widened))
@@ -67,10 +46,10 @@ pub fn of_well(log: WellLog, hidden: Cover, scene: Scene, widening: Widening) ->
 }
 
 // It's on the well's center line, and isn't widened if the well is wide enough.
-spec fn Cylinder.is_part_of(self, well: Well, widening: Widening) -> Bool {
-  identical(@x, well.x)
-    and identical(@y, well.y)
-    and not (@is_widened and 2.0 * well.radius * widening.scale >= F64(widening.width))
+spec fn is_part_of(part: Cylinder, well: Well, widening: Widening) -> Bool {
+  identical(part.x, well.x)
+    and identical(part.y, well.y)
+    and not (part.is_widened and 2.0 * well.radius * widening.scale >= F64(widening.width))
 }
 
 // Its stretches, from the top down.
@@ -80,12 +59,12 @@ fn column(well: Well, hidden: Cover, scene: Scene, widening: Widening) -> List<C
   claim result.last() is some(last) and identical(last.bottom, well.bottom)
   claim every at in 1..result.size { identical(result[at].top, result[at - 1].bottom) }
   claim every part in result {
-    part.is_part_of(well, widening) and part.paint == scene.materials[well.material].paint
+    is_part_of(part, well, widening) and part.paint == scene.materials[well.material].paint
   }
 
   // Each has the well's real radius, unless none of it is hidden.
   claim every part in result {
-    part.is_wide_only_in_sight(hidden) and (part.is_widened or identical(part.radius, well.radius))
+    is_wide_only_in_sight(part, hidden) and (part.is_widened or identical(part.radius, well.radius))
   }
 
   Well { x, y, top, bottom, material, line, .. } = well
@@ -102,7 +81,7 @@ fn column(well: Well, hidden: Cover, scene: Scene, widening: Widening) -> List<C
       not rest.shares_height_with(passed.top, passed.bottom)
     }
 
-    invariant every part in found { part.is_wide_only_in_sight(hidden) }
+    invariant every part in found { is_wide_only_in_sight(part, hidden) }
 
     prove every later in done..hidden.stretches.size {
       later == done or hidden.stretches[later].top <= stretch.top
@@ -124,13 +103,10 @@ fn column(well: Well, hidden: Cover, scene: Scene, widening: Widening) -> List<C
   found + [rest]
 }
 
-spec fn Cylinder.is_wide_only_in_sight(self, hidden: Cover) -> Bool {
-  not @is_widened
-    or every stretch in hidden.stretches { not @shares_height_with(stretch.top, stretch.bottom) }
-}
-
-spec fn Cylinder.shares_height_with(self, top: F64, bottom: F64) -> Bool {
-  bottom < @top and @bottom < top
+spec fn is_wide_only_in_sight(part: Cylinder, hidden: Cover) -> Bool {
+  not part.is_widened or every stretch in hidden.stretches {
+    not part.shares_height_with(stretch.top, stretch.bottom)
+  }
 }
 
 // How far a collar reaches above and below its row, on a column of this radius.
@@ -156,20 +132,20 @@ fn is_in_sight(crossing: Crossing, log: WellLog, hidden: Cover, scene: Scene) ->
 }
 
 // Whether it has a row's material, and is centered on that row's height.
-spec fn Cylinder.marks(self, row: Row, log: WellLog, scene: Scene, widening: Widening) -> Bool {
+spec fn marks(part: Cylinder, row: Row, log: WellLog, scene: Scene, widening: Widening) -> Bool {
   height = F64(log.height_at(row.depth)) / 100.0
-  radius = if @is_widened { widening.shown_radius(log.well) } else { log.well.radius }
+  radius = if part.is_widened { widening.shown_radius(log.well) } else { log.well.radius }
   reach = radius / scene.exaggeration / 2.0
-  @material == row.material
-    and identical(@top, height + reach)
-    and identical(@bottom, height - reach)
+  part.material == row.material
+    and identical(part.top, height + reach)
+    and identical(part.bottom, height - reach)
 }
 
 // They're whole, so they may overlap.
 fn collars(log: WellLog, hidden: Cover, scene: Scene, widening: Widening) -> List<Cylinder> {
   claim every part in result {
-    part.is_part_of(log.well, widening)
-      and any row in log.drilled() { part.marks(row, log, scene, widening) }
+    is_part_of(part, log.well, widening)
+      and any row in log.drilled() { marks(part, row, log, scene, widening) }
   }
 
   seen = log.crossings.filter(crossing => is_in_sight(crossing, log, hidden, scene))
@@ -177,15 +153,19 @@ fn collars(log: WellLog, hidden: Cover, scene: Scene, widening: Widening) -> Lis
   rows = log.drilled().filter(row => scene.materials[row.material].is_shown())
   whole = rows.map(row => collar(row, widened.has(row), log, scene, widening))
   prove every at, part in whole {
-    part.marks(rows[at], log, scene, widening) and log.drilled().has(rows[at])
+    marks(part, rows[at], log, scene, widening) and log.drilled().has(rows[at])
   }
 
   whole
 }
 
-spec fn Cylinder.is_cut_from(self, whole: Cylinder) -> Bool {
-  (identical(@top, whole.top) or @top < whole.top)
-    and identical(self, Cylinder { ..whole, top: @top, top_end: @top_end, bottom_end: @bottom_end })
+spec fn is_cut_from(part: Cylinder, whole: Cylinder) -> Bool {
+  (identical(part.top, whole.top) or part.top < whole.top) and identical(part, Cylinder {
+    ..whole,
+    top: part.top,
+    top_end: part.top_end,
+    bottom_end: part.bottom_end,
+  })
 }
 
 spec fn run_down(stack: [Cylinder]) -> Bool {
@@ -202,7 +182,7 @@ fn stacked(wholes: [Cylinder]) -> List<Cylinder> {
   }
 
   claim every part in result {
-    any whole in wholes { part.is_cut_from(whole) }
+    any whole in wholes { is_cut_from(part, whole) }
   }
 
   var found = List<Cylinder>()
@@ -212,7 +192,7 @@ fn stacked(wholes: [Cylinder]) -> List<Cylinder> {
     var next = uncut
     if edit found.last() is some(last) {
       if not (next.bottom < last.bottom) { continue }
-      if next.top > last.bottom { next.hang_from(edit last) }
+      if next.top > last.bottom { hang_from(edit next, edit last) }
     }
 
     found.push(next)
@@ -222,18 +202,18 @@ fn stacked(wholes: [Cylinder]) -> List<Cylinder> {
 }
 
 // Cuts a collar down to the part that's below another.
-fn Cylinder.hang_from(edit self, edit above: Cylinder) {
+fn hang_from(edit part: Cylinder, edit above: Cylinder) {
   // If little is left, their two bottoms could tie in depth, so they're made one body.
-  if @is_widened == above.is_widened and above.bottom < (@top + @bottom) / 2.0 {
+  if part.is_widened == above.is_widened and above.bottom < (part.top + part.bottom) / 2.0 {
     above.bottom_end = :open
-    @top_end = :open
+    part.top_end = :open
   }
 
-  @top = above.bottom
+  part.top = above.bottom
 }
 
 fn collar(row: Row, is_widened: Bool, log: WellLog, scene: Scene, widening: Widening) -> Cylinder {
-  claim result.marks(row, log, scene, widening)
+  claim marks(result, row, log, scene, widening)
 
   radius = if is_widened { widening.shown_radius(log.well) } else { log.well.radius }
   Cylinder {
@@ -247,77 +227,4 @@ fn collar(row: Row, is_widened: Bool, log: WellLog, scene: Scene, widening: Wide
     paint: fragment.paint(scene.materials[row.material].paint.color(), color.opaque),
     line: log.well.line,
   }
-}
-
-pub fn Cylinder.at_origin(self) -> Cylinder { Cylinder { ..self, x: 0.0, y: 0.0 } }
-
-// `scale` is how many pixels wide a unit of the scene looks. A hole's first corner is at the angle
-// `east`, where a cylinder that's drawn in the scene's own axes has one.
-pub fn Cylinder.faces(self, scale: F64, east: F64 = 0.0) -> List<Face> {
-  sides = count_sides(@radius * scale)
-  rim = @circle(@radius, sides, 0.0)
-  var found = @end_faces(@top_end, @top, rim, scale, east)
-  found.append(@end_faces(@bottom_end, @bottom, rim, scale, east))
-  for side, corner in rim {
-    next = rim[(side + 1) % sides]
-    found.push([Vec3.of(corner, @top), Vec3.of(corner, @bottom), Vec3.of(next, @top)])
-    found.push([Vec3.of(next, @top), Vec3.of(corner, @bottom), Vec3.of(next, @bottom)])
-  }
-
-  found.map(corners => Face { corners, material: @material, paint: @paint, line: @line })
-}
-
-fn Cylinder.circle(self, radius: F64, sides: Int, first_angle: F64) -> List<Vec2<F64>> {
-  List.filled_by(sides, side => {
-    angle = first_angle + tau * F64(side) / F64(sides)
-    vec2(@x + radius * angle.cos(), @y + radius * angle.sin())
-  })
-}
-
-fn Cylinder.end_faces(
-  self,
-  end: End,
-  height: F64,
-  rim: [Vec2<F64>],
-  scale: F64,
-  east: F64,
-) -> List<[Place; 3]> {
-  flat: List<[Vec2<F64>; 3]> = match end {
-    :closed => List.filled_by(rim.size, at => [vec2(@x, @y), rim[at], rim[(at + 1) % rim.size]])
-    :open => []
-    :ring(radius) => ring(rim, @circle(radius, count_sides(radius * scale), east), east)
-  }
-
-  flat.map(([a, b, c]) => [Vec3.of(a, height), Vec3.of(b, height), Vec3.of(c, height)])
-}
-
-// Fills the space between two circles' corners. The hole's start at an angle, and the rim's at 0.
-fn ring(rim: [Vec2<F64>], hole: [Vec2<F64>], angle: F64) -> List<[Vec2<F64>; 3]> {
-  // Each of the rim's corners is joined to the hole's next one, going round.
-  lead = angle / tau * F64(rim.size * hole.size)
-  offset = lead.round().to_int() else panic("the angle is finite")
-  joins = List.filled_by(rim.size + 1, at => (at * hole.size - offset).ceil_div(rim.size))
-
-  var found = List<[Vec2<F64>; 3]>()
-  for at, corner in rim {
-    next = rim[(at + 1) % rim.size]
-    found.push([corner, next, hole[joins[at].floor_mod(hole.size)]])
-    for inner in joins[at]..joins[at + 1] {
-      found.push([next, hole[inner.floor_mod(hole.size)], hole[(inner + 1).floor_mod(hole.size)]])
-    }
-  }
-
-  found
-}
-
-// How many pixels a flat side may be from the true circle.
-const max_flat = 1.0 / 16.0
-
-// The camera refuses any column that's wider than this, so it needs no more sides.
-const max_radius = 2.0 * F64(raster.reach)
-
-// The count is a multiple of four, so that a column is as wide as it's long from above.
-fn count_sides(radius_in_pixels: F64) -> Int {
-  needed = pi * (min(radius_in_pixels, max_radius) / (2.0 * max_flat)).sqrt()
-  max(needed.ceil().to_int() else panic("the radius is finite"), 8).round_up(4)
 }

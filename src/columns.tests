@@ -1,12 +1,12 @@
 import random { Rng }
-import vectors { vec3 }
+import vectors { Vec3, vec3 }
 import ./camera { Bearing, Elevation, Viewpoint }
 import ./render { Canvas, Picture }
 import ./survey { Survey, Viewer }
 
-const cube = "frame -10 -10 -10 10 10 10\nbackground #000000"
+pub const cube = "frame -10 -10 -10 10 10 10\nbackground #000000"
 
-fn drawn(
+pub fn drawn(
   text: Str,
   bearing: Int,
   elevation: Int,
@@ -16,20 +16,6 @@ fn drawn(
   canvas = Canvas { width: side, height: side, background: 0, tile_side: 64, pool: 4096 }
   from = Viewpoint { bearing: F64(bearing), elevation: F64(elevation) }
   render.draw(camera.project(scene.parse(text), from, canvas.bounds(), well_width), canvas)
-}
-
-test "a column is round to a sixteenth of a pixel, at any size" {
-  radius = 2.0.pow(F64(each(-20..42)) / 2.0)
-  expect radius * (1.0 - (pi / F64(count_sides(radius))).cos()) <= 1.0 / 16.0
-}
-
-test "a translucent column is two layers or none, even when its corners are on pixels' centers" {
-  (radius, width) = each((5.0, 0), (0.001, 4), (0.001, 10))
-  text = "{cube}\nmaterial glass #ffffff 50%\nwell w glass 0 0 {each(0, 7)} -7 {radius}"
-  picture =
-    drawn(text, each(0, 45, 90, 155), each(-90, -45, 0, 45, 90), side: 41, well_width: width)
-  expect picture.pixels.all(pixel => pixel.layers == 0 or pixel.layers == 2)
-  expect picture.pixels[21 * 41 + 20].layers == 2
 }
 
 test "a well that's out of reach is refused by its line, unless it isn't drawn" {
@@ -43,36 +29,12 @@ test "a well that's out of reach is refused by its line, unless it isn't drawn" 
 }
 
 // Each row's count of pixels that a lone translucent column covers.
-fn row_widths(picture: Picture) -> List<Size> {
+pub fn row_widths(picture: Picture) -> List<Size> {
   expect picture.pixels.all(pixel => pixel.layers == 0 or pixel.layers == 2)
   picture.pixels.chunks(picture.width).map(row => row.count(pixel => pixel.layers == 2))
 }
 
-type Slant = Int where -75 <= it <= 75
-
-test "a widened column is exactly its width, wherever it stands" (
-  bearing: Bearing,
-  elevation: Slant,
-  east: i8,
-) {
-  text = "{cube}\nmaterial glass #ffffff 50%\nwell w glass {F64(east) / 31.0} 0 7 -7 0.001"
-  width = each(1, 2, 3, 6, 11)
-  expect row_widths(drawn(text, bearing, elevation, well_width: width)).max() == width
-}
-
-test "a widened column keeps its width with its edges on pixels' centers, far from the origin" {
-  (x, y) = each((0, 0), (612_050, 5_351_050))
-  text = """
-    frame {x - 1} {y - 1} -1 {x + 1} {y + 1} 1
-    material glass #ffffff 50%
-    well w glass {x} {y} 1 -1 0.001
-    """
-
-  (width, side) = each((1, 20), (2, 21), (3, 20))
-  for bearing in 0..=360 {
-    expect row_widths(drawn(text, bearing, 15, side, width))[10] == width
-  }
-}
+pub type Slant = Int where -75 <= it <= 75
 
 test "from the side, a widened collar is twice the width across and half of it tall" {
   stretch = each(0.01, 1.0, 10.0, 500.0)
