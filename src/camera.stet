@@ -3,7 +3,7 @@
 import parallel
 import vectors { Vec3, is_finite, vec2, vec3 }
 import ./color
-import ./columns { WellWidth, Widening }
+import ./columns { WellInView }
 import ./cover { CenterLine, Cover, Stretch }
 import ./cylinders { Axes, Cylinder }
 import ./fragment { Paint }
@@ -12,6 +12,7 @@ import ./rect { Rect }
 import ./scene { Face, Place, Scene, Well }
 import ./tops { NamedTop, Top }
 import ./well_log
+import ./widening { WellWidth, Widening }
 
 // In degrees: the compass bearing on which the viewer stands, and how far above the horizon.
 pub data Viewpoint { bearing: F64, elevation: F64 }
@@ -218,7 +219,7 @@ fn Camera.cylinders(self, scene: Scene, well_width: WellWidth) -> List<Cylinder>
 
   var found = List<Cylinder>()
   for at, log in logs {
-    found.append(columns.of_well(log, covers[at], scene, widening))
+    found.append(columns.of_well(WellInView { log, hidden: covers[at], scene, widening }))
   }
 
   found

@@ -3,6 +3,7 @@ import vectors { Vec3, vec3 }
 import ./camera { Bearing, Elevation, Viewpoint }
 import ./render { Canvas, Picture }
 import ./survey { Survey, Viewer }
+import ./widening { WellWidth }
 
 pub const cube = "frame -10 -10 -10 10 10 10\nbackground #000000"
 

@@ -3,7 +3,6 @@ import cli
 import io
 import system
 import ./camera { Bearing, Elevation, Viewpoint }
-import ./columns { WellWidth }
 import ./crowding
 import ./island
 import ./labels { LeftOut }
@@ -13,6 +12,7 @@ import ./rect { Rect }
 import ./render { Canvas, Picture, Side }
 import ./scene { Scene }
 import ./well_log
+import ./widening { WellWidth }
 
 // Draws rock layers, water tables and wells that show through one another.
 type Command =
