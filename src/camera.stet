@@ -219,7 +219,8 @@ fn Camera.cylinders(self, scene: Scene, well_width: WellWidth) -> List<Cylinder>
 
   var found = List<Cylinder>()
   for at, log in logs {
-    found.append(columns.of_well(WellInView { log, hidden: covers[at], scene, widening }))
+    shape = columns.of_well(WellInView { log, hidden: covers[at], scene, widening })
+    found.append(shape.column + shape.collars)
   }
 
   found

@@ -2,6 +2,8 @@
 part of columns
 
 fn WellInView.collars(self) -> List<Cylinder> {
+  claim every part in result { @has_collar(part) }
+
   whole = @whole_collars()
 
   // A buried collar mustn't change a widened one, which is in sight. So each size is stacked by
@@ -17,29 +19,27 @@ fn WellInView.collars(self) -> List<Cylinder> {
 // They may overlap.
 fn WellInView.whole_collars(self) -> List<Cylinder> {
   claim every part in result {
-    @has_part(part) and any row in @log.drilled() { @marks(part, row) }
+    @has_part(part) and any row in @log.drilled() { @is_centered_on(part, row) }
   }
 
   widened = @widened_rows()
   rows = @log.drilled().filter(row => @scene.materials[row.material].is_shown())
   whole = rows.map(row => @collar(row, widened.has(row)))
-  prove every at, part in whole { @marks(part, rows[at]) and @log.drilled().has(rows[at]) }
+  prove every at, part in whole {
+    @is_centered_on(part, rows[at]) and @log.drilled().has(rows[at])
+  }
 
   whole
 }
 
 // Whether a collar has a row's material, and is centered on that row's height.
-spec fn WellInView.marks(self, part: Cylinder, row: Row) -> Bool {
-  height = F64(@log.height_at(row.depth)) / 100.0
-  radius = if part.is_widened { @widening.shown_radius(@log.well) } else { @log.well.radius }
-  reach = radius / @scene.exaggeration / 2.0
-  part.material == row.material
-    and identical(part.top, height + reach)
-    and identical(part.bottom, height - reach)
+spec fn WellInView.is_centered_on(self, part: Cylinder, row: Row) -> Bool {
+  (top, bottom) = @ends_around(row, part.is_widened)
+  part.material == row.material and identical(part.top, top) and identical(part.bottom, bottom)
 }
 
 fn WellInView.collar(self, row: Row, is_widened: Bool) -> Cylinder {
-  claim @marks(result, row)
+  claim @is_centered_on(result, row)
 
   well = @log.well
   radius = if is_widened { @widening.shown_radius(well) } else { well.radius }

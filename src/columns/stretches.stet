@@ -3,18 +3,7 @@ part of columns
 
 // Its stretches, from the top down.
 fn WellInView.column(self) -> List<Cylinder> {
-  // They run from the well's top to its bottom with no gap, in its material.
-  claim result.first() is some(first) and identical(first.top, @log.well.top)
-  claim result.last() is some(last) and identical(last.bottom, @log.well.bottom)
-  claim every at in 1..result.size { identical(result[at].top, result[at - 1].bottom) }
-  claim every part in result {
-    @has_part(part) and part.paint == @scene.materials[@log.well.material].paint
-  }
-
-  // Each has the well's real radius, unless none of it is hidden.
-  claim every part in result {
-    @widens_only_in_sight(part) and (part.is_widened or identical(part.radius, @log.well.radius))
-  }
+  claim @has_column(result)
 
   well = @log.well
   Well { x, y, top, bottom, material, line, .. } = well
@@ -51,10 +40,4 @@ fn WellInView.column(self) -> List<Cylinder> {
   }
 
   found + [rest]
-}
-
-spec fn WellInView.widens_only_in_sight(self, part: Cylinder) -> Bool {
-  not part.is_widened or every stretch in @hidden.stretches {
-    not part.shares_height_with(stretch.top, stretch.bottom)
-  }
 }
