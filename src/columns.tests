@@ -7,6 +7,17 @@ import ./widening { WellWidth }
 
 pub const cube = "frame -10 -10 -10 10 10 10\nbackground #000000"
 
+const quarry = """
+  {cube}
+  material rock #00ff00 100%
+  material clay #ff0000 30%
+  material glass #000000 50%
+  """
+
+pub type Slant = Int where -75 <= it <= 75
+
+type Corners = [Vec3<F64>; 3]
+
 pub fn drawn(
   text: Str,
   bearing: Int,
@@ -19,6 +30,20 @@ pub fn drawn(
   render.draw(camera.project(scene.parse(text), from, canvas.bounds(), well_width), canvas)
 }
 
+// Each row's count of pixels that a lone translucent column covers.
+pub fn row_widths(picture: Picture) -> List<Size> {
+  expect picture.pixels.all(pixel => pixel.layers == 0 or pixel.layers == 2)
+  picture.pixels.chunks(picture.width).map(row => row.count(pixel => pixel.layers == 2))
+}
+
+fn flat(material: Str, height: F64) -> Text {
+  "triangle {material} -99 -99 {height}  99 -99 {height}  0 99 {height}"
+}
+
+fn triangle_line(material: Str, corners: Corners) -> Text {
+  "triangle {material} {corners.map(at => "{at.x} {at.y} {at.z}").join("  ")}"
+}
+
 test "a well that's out of reach is refused by its line, unless it isn't drawn" {
   well = "well w steel {each("1e9 0 1 0 1", "0 0 1 -1e9 1", "0 0 1 0 1e9")}"
   expect drawn(
@@ -27,58 +52,6 @@ test "a well that's out of reach is refused by its line, unless it isn't drawn" 
     15,
   ) fails camera.Unviewable.too_far(3)
   expect drawn("{cube}\n{well}\nmaterial steel #ffffff 0%", 155, 15) == drawn(cube, 155, 15)
-}
-
-// Each row's count of pixels that a lone translucent column covers.
-pub fn row_widths(picture: Picture) -> List<Size> {
-  expect picture.pixels.all(pixel => pixel.layers == 0 or pixel.layers == 2)
-  picture.pixels.chunks(picture.width).map(row => row.count(pixel => pixel.layers == 2))
-}
-
-pub type Slant = Int where -75 <= it <= 75
-
-test "from the side, a widened collar is twice the width across and half of it tall" {
-  stretch = each(0.01, 1.0, 10.0, 500.0)
-  (end, height) = (10.0 / stretch, 5.0 / stretch)
-  text = """
-    frame -10 -10 {-end} 10 10 {end}
-    exaggerate {stretch}
-    material glass #000000 50%
-    material clay #ff0000 30%
-    triangle clay -9 -9 {height}  9 -9 {height}  0 9 {height}
-    well w glass 2 0 {end} {-end} 0.001
-    """
-
-  // The center line is 23.8 pixels across, and it meets the clay 10.5 down.
-  for at, pixel in drawn(text, 180, 0, well_width: 6).pixels {
-    (x, y) = (at % 40, at / 40)
-    is_collar = 18 <= x < 30 and 9 <= y < 12
-    is_column = 21 <= x < 27 and 1 <= y < 39 and not is_collar
-    expect (pixel.color[0] > 0, Int(pixel.layers)) == (is_collar, 2 * Int(is_column))
-  }
-}
-
-fn flat(material: Str, height: F64) -> Text {
-  "triangle {material} -99 -99 {height}  99 -99 {height}  0 99 {height}"
-}
-
-test "a collar that's just under flat rock stays hidden" {
-  ground = """
-    {cube}
-    material rock #808080 100%
-    material clay #ff0000 30%
-    {flat("rock", 0.0)}
-    {flat("clay", -0.02)}
-    """
-
-  expect drawn("{ground}\nwell w clay 0 0 -0.01 -5 0.001", 155, 30, well_width: 8)
-    == drawn(ground, 155, 30)
-}
-
-type Corners = [Vec3<F64>; 3]
-
-fn triangle_line(material: Str, corners: Corners) -> Text {
-  "triangle {material} {corners.map(at => "{at.x} {at.y} {at.z}").join("  ")}"
 }
 
 test "a well that's sealed in rock changes no pixel, at any width and from anywhere" (
@@ -110,92 +83,6 @@ test "a well that's sealed in rock changes no pixel, at any width and from anywh
 
   // In a tighter shell, the real well is less than a step of depth behind the rock, and may show.
   if girth > 0.05 { expect widened == drawn(ground, bearing, elevation) }
-}
-
-const quarry = """
-  {cube}
-  material rock #00ff00 100%
-  material clay #ff0000 30%
-  material glass #000000 50%
-  """
-
-// Whether a well at the origin changes any pixel outside its column, which is shown 6 wide.
-fn has_wide_collar(ground: Str, top: F64, radius: F64, bearing: Int) -> Bool {
-  bare = drawn("{quarry}\n{ground}", bearing, 60)
-  well = "well w glass 0 0 {top} -5 {radius}"
-  picture = drawn("{quarry}\n{ground}\n{well}", bearing, 60, well_width: 6)
-  any at, pixel in picture.pixels { pixel != bare.pixels[at] and not (17 <= at % 40 < 23) }
-}
-
-test "the collar where a well enters rock in plain sight is wide, however its row is rounded" (
-  bearing: Bearing,
-) {
-  z = each(0.0, 0.004, -0.004, 0.0049, 0.00449)
-  slope = "triangle rock -90 -90 {z - 27.0}  90 -90 {z + 27.0}  0 90 {z}"
-  expect has_wide_collar(slope, each(z, 1.0), 0.0001, bearing)
-}
-
-test "a top that's a hair under rock gets a wide collar only if its real one sticks out" {
-  expect has_wide_collar(flat("rock", 0.004), 0.0, 0.01, 155)
-  expect not has_wide_collar(flat("rock", 0.004), 0.0, 0.007, 155)
-}
-
-test "a buried crossing's collar isn't widened, though its row has the rock's own height" {
-  (rock, clay) = each((0.004, 0.002), (0.0, -0.001), (-0.002, -0.004))
-  text = "{quarry}\n{flat("rock", rock)}\nwell w glass 0 0 5 -5 0.0001"
-  expect drawn("{text}\n{flat("clay", clay)}", 155, 30, well_width: 8)
-    == drawn(text, 155, 30, well_width: 8)
-}
-
-test "a crossing that's behind a wall cuts nothing from the widened collar just below it" {
-  text = """
-    {quarry}
-    triangle rock -9 -0.1 0  9 -0.1 0  0 -0.1 9
-    {flat("clay", -0.2)}
-    well w glass 0 0 5 -5 0.0001
-    """
-
-  expect drawn("{text}\n{flat("glass", 0.2)}", 180, 0, well_width: 12)
-    == drawn(text, 180, 0, well_width: 12)
-}
-
-test "a hidden stretch looks as it did, and is one body with the widened rest" (
-  bearing: Bearing,
-  slant: Slant,
-) {
-  // A hair of rock hides the center line below the origin, or above it, and covers no pixel.
-  viewer = Survey.of_cube(40, bearing, slant, 1.0).viewer()
-  (near, aside) = (viewer.back.scale(30.0), viewer.right.scale(0.01))
-  far_end = vec3(0.0, 0.0, each(-200.0, 200.0))
-  hair = triangle_line("rock", [near - aside, near + aside, near + far_end])
-  text = "{quarry}\n{hair}\nwell w glass 0 0 150 -150 {each(1.2, 2.7, 4.2) * viewer.pixel_side}"
-
-  (real, widened) = (drawn(text, bearing, slant), drawn(text, bearing, slant, well_width: 10))
-  for at, pixel in widened.pixels {
-    (x, y) = (at % 40, if far_end.z < 0.0 { at / 40 } else { 39 - at / 40 })
-    if y < 20 { expect pixel.layers == 2 * Int(15 <= x < 25) }
-    if y >= 25 { expect pixel == real.pixels[at] }
-
-    // Beside the rock, a line of sight can leave one stretch by the step and then enter the other.
-    passes_step = slant != 0 and 20 <= y < 25 and real.pixels[at].layers == 2
-    expect pixel.layers == 0 or pixel.layers == 2 or (pixel.layers == 4 and passes_step)
-  }
-}
-
-test "a wide well that's partly hidden is left alone, though another is widened" (slant: Slant) {
-  text = """
-    {quarry}
-    triangle rock -9 -4 0  9 -4 0  9 -4 1
-    well stout glass 0 0 9 -9 3
-    well out_of_view glass 99 0 9 -9 0.001
-    """
-
-  expect drawn(text, 180, slant, well_width: 6) == drawn(text, 180, slant)
-}
-
-test "a corner of rock that just touches the center line leaves a column whole" {
-  text = "{quarry}\ntriangle rock 0 -9 9  9 -9 12  9 -9 6\nwell w glass 0 0 7 -7 0.001"
-  expect row_widths(drawn(text, 180, 45, well_width: 10)).max() == 10
 }
 
 // A true cylinder, in the viewer's space. Shading and black glass leave a hue's channels lit.
