@@ -85,11 +85,73 @@ fn any_wall(edit rng: Rng) -> Corners {
   ]
 }
 
-fn is_behind(walls: [Corners], viewer: Viewer, place: Vec3<F64>) -> Bool {
-  walls.any(wall => {
-    hit = viewer.cast(place.times(viewer.stretch), wall)
+// A generated well, with the height and the material of each speck on its center line.
+data Borehole {
+  x: F64,
+  y: F64,
+  top: F64,
+  bottom: F64,
+  radius: F64,
+  casing: Stuff,
+  specks: List<(F64, Stuff)>,
+}
+
+fn any_borehole(edit rng: Rng, x: F64, may_be_thin: Bool) -> Borehole {
+  y = F64(rng.between(-8, 8))
+  (top, bottom) = (F64(rng.between(1, 9)), F64(rng.between(-9, 0)))
+  (stout, casing) = (1.0 + 2.0 * rng.float(), Stuff.all[rng.below(3)])
+  radius = if may_be_thin and rng.below(2) == 0 { stout / 1000.0 } else { stout }
+  specks = List.filled_by(3, _ => (F64(rng.between(-9, 9)), Stuff.all[rng.between(2, 5)]))
+  Borehole { x, y, top, bottom, radius, casing, specks }
+}
+
+fn Borehole.at(self, height: F64) -> Vec3<F64> { vec3(@x, @y, height) }
+
+// Three wells among opaque walls, and how they're viewed.
+data Yard {
+  bearing: Int,
+  elevation: Int,
+  exaggeration: F64,
+  well_width: Int,
+  viewer: Viewer,
+  walls: List<Corners>,
+  wells: List<Borehole>,
+}
+
+fn Yard.generate(seed: u32, well_width: Int, wall_count: Int) -> Yard {
+  var rng = random.new(seed)
+  (bearing, elevation) = (rng.between(0, 360), rng.between(1, 89) * (2 * rng.below(2) - 1))
+  exaggeration = 2.0.pow(3.0 * rng.float() - 1.5)
+  viewer = Survey.of_cube(40, bearing, elevation, exaggeration).viewer()
+  walls = List.filled_by(wall_count, _ => any_wall(edit rng))
+  wells = List.filled_by(3, at => any_borehole(edit rng, F64(6 * at - 6), well_width > 0))
+  Yard { bearing, elevation, exaggeration, well_width, viewer, walls, wells }
+}
+
+fn Yard.scene_text(self) -> Text {
+  var lines = Stuff.all.map(stuff => "material {stuff.name} {stuff.look}")
+  for wall in @walls { lines.push(triangle_line("moss", wall)) }
+  for at, Borehole { x, y, top, bottom, radius, casing, specks } in @wells {
+    lines.push("well w{at} {casing.name} {x} {y} {top} {bottom} {radius}")
+    for (z, crossed) in specks { lines.push(speck(crossed, x, y, z)) }
+  }
+
+  "{cube}\nexaggerate {@exaggeration}\n{lines.join("\n")}"
+}
+
+fn Yard.hides(self, place: Vec3<F64>) -> Bool {
+  @walls.any(wall => {
+    hit = @viewer.cast(place.times(@viewer.stretch), wall)
     hit.inset > 0.0 and hit.depth < 0.0
   })
+}
+
+fn Yard.wide_radius(self, well: Borehole) -> F64 {
+  max(well.radius, F64(@well_width) * @viewer.pixel_side / 2.0)
+}
+
+fn Yard.radius_at(self, well: Borehole, height: F64) -> F64 {
+  if @hides(well.at(height)) { well.radius } else { @wide_radius(well) }
 }
 
 // The top, each height at which the answer changes, and the bottom.
@@ -110,75 +172,60 @@ fn changes(top: F64, bottom: F64, answer: fn(F64) -> F64) -> List<F64> {
   found + [bottom]
 }
 
+fn Yard.column(self, well: Borehole) -> List<Solid> {
+  ends = changes(well.top, well.bottom, height => @radius_at(well, height))
+  List.filled_by(ends.size - 1, at => {
+    middle = (ends[at] + ends[at + 1]) / 2.0
+    Solid {
+      center: well.at(middle).times(@viewer.stretch),
+      radius: @radius_at(well, middle),
+      half_height: (ends[at] - ends[at + 1]) / 2.0 * @exaggeration,
+      hue: well.casing.hue,
+      is_opaque: well.casing == :steel,
+    }
+  })
+}
+
+// A collar is just the part that reaches below the earlier ones of its size.
+fn Yard.collars(self, well: Borehole) -> List<Solid> {
+  rows = well.specks.filter(((z, crossed)) => crossed != :air and well.bottom <= z <= well.top)
+  var found = List<Solid>(), lowest = [F64.infinity(); 2]
+  for (height, crossed) in rows.sorted_by(row => (-row.0, row.1.name)) {
+    (z, radius) = (height * @exaggeration, @radius_at(well, height))
+    size = Int(@wide_radius(well) - radius > @viewer.pixel_side / 32.0)
+    (high, low) = (min(z + radius / 2.0, lowest[size]), z - radius / 2.0)
+    if low >= high { continue }
+
+    lowest[size] = low
+    (center, half_height) = (well.at((high + low) / 2.0), (high - low) / 2.0)
+    hue = crossed.hue
+    found.push(Solid { center, radius: 2.0 * radius, half_height, hue, is_opaque: true })
+  }
+
+  found
+}
+
+// Each pixel's hue and count of layers, or none where the model can't be sure of them.
+fn Yard.expected(self) -> List<(Int, Int)?> {
+  shown = @wells.filter(well => well.casing != :air)
+  solids = shown.flat_map(well => @column(well) + @collars(well))
+  specks = @wells.flat_map(well => well.specks.map(((z, _)) => well.at(z)))
+  @viewer.rays.map(ray => {
+    hits_speck = specks.any(place => is_on_ray(place, @viewer, ray))
+    if hits_speck { none } else { look(solids, @walls, @viewer, ray) }
+  })
+}
+
 test "wells look as they do when rays are cast at true cylinders" (seed: u32) {
-  var rng = random.new(seed)
-  (bearing, elevation) = (rng.between(0, 360), rng.between(1, 89) * (2 * rng.below(2) - 1))
-  exaggeration = 2.0.pow(3.0 * rng.float() - 1.5)
-  viewer = Survey.of_cube(40, bearing, elevation, exaggeration).viewer()
   (well_width, wall_count) = each((0, 0), (1 + Int(seed) % 8, 0), (1 + Int(seed) % 8, 3))
-  walls = List.filled_by(wall_count, _ => any_wall(edit rng))
+  yard = Yard.generate(seed, well_width, wall_count)
+  picture = drawn(yard.scene_text(), yard.bearing, yard.elevation, well_width: well_width)
 
-  var lines = Stuff.all.map(stuff => "material {stuff.name} {stuff.look}"), solids = List<Solid>()
-  var specks = List<Vec3<F64>>()
-  for wall in walls { lines.push(triangle_line("moss", wall)) }
-  for well in 0..3 {
-    (x, y) = (F64(6 * well - 6), F64(rng.between(-8, 8)))
-    (top, bottom) = (F64(rng.between(1, 9)), F64(rng.between(-9, 0)))
-    (stout, casing) = (1.0 + 2.0 * rng.float(), Stuff.all[rng.below(3)])
-    surveyed = if well_width > 0 and rng.below(2) == 0 { stout / 1000.0 } else { stout }
-    lines.push("well w{well} {casing.name} {x} {y} {top} {bottom} {surveyed}")
-    wide = max(surveyed, F64(well_width) * viewer.pixel_side / 2.0)
-    ends = changes(top, bottom, z => {
-      if is_behind(walls, viewer, vec3(x, y, z)) { surveyed } else { wide }
-    })
-
-    for at in 1..ends.size {
-      if casing == :air { break }
-      middle = vec3(x, y, (ends[at - 1] + ends[at]) / 2.0)
-      solids.push(Solid {
-        center: middle.times(viewer.stretch),
-        radius: if is_behind(walls, viewer, middle) { surveyed } else { wide },
-        half_height: (ends[at - 1] - ends[at]) / 2.0 * exaggeration,
-        hue: casing.hue,
-        is_opaque: casing == :steel,
-      })
-    }
-
-    var rows = List<(F64, Str, Bool, Int)>()
-    for _ in 0..3 {
-      (z, crossed) = (F64(rng.between(-9, 9)), Stuff.all[rng.between(2, 5)])
-      lines.push(speck(crossed, x, y, z))
-      specks.push(vec3(x, y, z))
-      if casing != :air and crossed != :air and bottom <= z <= top {
-        rows.push((top - z, crossed.name, is_behind(walls, viewer, vec3(x, y, z)), crossed.hue))
-      }
-    }
-
-    // A collar is just the part that reaches below the earlier ones of its size.
-    var lowest = [F64.infinity(); 2]
-    for (depth, _, is_hidden, hue) in rows.sorted() {
-      (z, radius) = ((top - depth) * exaggeration, if is_hidden { surveyed } else { wide })
-      size = Int(wide - radius > viewer.pixel_side / 32.0)
-      (high, low) = (min(z + radius / 2.0, lowest[size]), z - radius / 2.0)
-      if low >= high { continue }
-
-      lowest[size] = low
-      (center, half_height) = (vec3(x, y, (high + low) / 2.0), (high - low) / 2.0)
-      solids.push(Solid { center, radius: 2.0 * radius, half_height, hue, is_opaque: true })
-    }
-  }
-
-  text = "{cube}\nexaggerate {exaggeration}\n{lines.join("\n")}"
-  picture = drawn(text, bearing, elevation, well_width: well_width)
-  var settled = 0
+  expected = yard.expected()
+  expect expected.count(seen => seen is not none) > 1000
   for at, pixel in picture.pixels {
-    if specks.any(place => is_on_ray(place, viewer, viewer.rays[at])) { continue }
-    expected = look(solids, walls, viewer, viewer.rays[at]) else continue
-    expect (hue_of(pixel.color), Int(pixel.layers)) == expected
-    settled += 1
+    if expected[at] is some(seen) { expect (hue_of(pixel.color), Int(pixel.layers)) == seen }
   }
-
-  expect settled > 1000
 }
 
 // The first collar that holds the place where a ray meets any of them.
