@@ -44,17 +44,26 @@ test "a name at home has no line, and changes nothing outside its plate" {
   }
 }
 
-// The black pixels that can be reached from one, without leaving black.
-fn ink_from(picture: Picture, start: (Int, Int)) -> Set<(Int, Int)> {
-  var reached = Set<(Int, Int)>(), waiting: List<(Int, Int)> = [start]
+// The pixels that can be reached from one by way of those that pass, and the ones next to them.
+fn flood(picture: Picture, start: (Int, Int), passes: fn(Pixel) -> Bool) -> Map<(Int, Int), Pixel> {
+  var reached = Map<(Int, Int), Pixel>(), waiting: List<(Int, Int)> = [start]
   while waiting.pop() is some((x, y)) {
     if not (0 <= x < picture.width and 0 <= y < picture.height) or reached.has((x, y)) { continue }
-    if picture.pixels[y * picture.width + x].color != label_reader.black { continue }
-    reached.add((x, y))
+    pixel = picture.pixels[y * picture.width + x]
+    reached[(x, y)] = pixel
+    if not passes(pixel) { continue }
     for step in 0..9 { waiting.push((x + step % 3 - 1, y + step / 3 - 1)) }
   }
 
   reached
+}
+
+fn is_ink(pixel: Pixel) -> Bool { pixel.color == label_reader.black }
+fn is_labeled(pixel: Pixel) -> Bool { pixel != backdrop }
+
+// The black pixels that can be reached from one, without leaving black.
+fn ink_from(picture: Picture, start: (Int, Int)) -> List<(Int, Int)> {
+  flood(picture, start, is_ink).filter_map((at, pixel) => if is_ink(pixel) { at } else { none })
 }
 
 test "an unbroken line leads from a top at the picture's very edge to its name" {
@@ -69,6 +78,13 @@ test "an unbroken line leads from a top at the picture's very edge to its name" 
   inked = ink_from(picture, (left - 2 * dot, top - 2 * dot))
   nearest = inked.map(at => F64((at.0 - x).pow(2) + (at.1 - y).pow(2)).sqrt()).min()
   expect nearest is some(gap) and radius < gap < radius + 1.5
+}
+
+test "a name that has to move onto its own top still gets a line" {
+  var picture = blank(60, 60)
+  expect add(edit picture, [], [well_at("mill", 30, 30, radius: 99.0)]).is_empty()
+  [(left, top)] = places_of(picture, "mill") else panic("it's written once")
+  expect ink_from(picture, (30, 30)).has((left - 2, top - 2))
 }
 
 type SmallSide = Int where 1 <= it <= 120
@@ -99,7 +115,7 @@ test "every label can be read whole or is reported, and nothing that the map sho
 // The names of a scene's wells on a blank picture, the wells that got one, and the rest.
 data Field { picture: Picture, dot: Int, named: List<NamedTop>, unnamed: List<NamedTop> }
 
-fn Field.of(text: Str, from: Viewpoint, size: (Side, Side), well_width: Int) -> Field {
+fn Field.of_scene(text: Str, from: Viewpoint, size: (Side, Side), well_width: Int) -> Field {
   bounds = Rect { left: 0, top: 0, right: size.0, bottom: size.1 }
   wells = camera.tops_in_sight(scene.parse(text), from, bounds, well_width)
 
@@ -111,7 +127,7 @@ fn Field.of(text: Str, from: Viewpoint, size: (Side, Side), well_width: Int) -> 
 }
 
 // Its wells stand within `spread` of one place, in a frame that's 100 across.
-fn Field.new(seed: u32, side: Side, count: Int, width: Int, spread: F64) -> Field {
+fn Field.random_cluster(seed: u32, side: Side, count: Int, width: Int, spread: F64) -> Field {
   var rng = random.new(seed), text = "frame 0 0 0 100 100 100\nmaterial steel #808080 100%"
   middle = vec3(rng.float(), rng.float(), rng.float()).scale(100.0 - spread)
   for at in 0..count {
@@ -120,7 +136,7 @@ fn Field.new(seed: u32, side: Side, count: Int, width: Int, spread: F64) -> Fiel
   }
 
   elevation = F64(rng.between(-30, 120).clamp(0, 90))
-  Field.of(text, Viewpoint { bearing: F64(rng.below(360)), elevation }, (side, side), width)
+  Field.of_scene(text, Viewpoint { bearing: F64(rng.below(360)), elevation }, (side, side), width)
 }
 
 fn Field.plate_of(self, well: NamedTop) -> Rect {
@@ -154,7 +170,8 @@ fn Field.expect_no_top_covered(self) {
 
 test "in a picture with room to spare, no name covers any of a top" (seed: u32) {
   side = if seed % 5 == 0 { 601 } else { 200 }
-  field = Field(seed, side, count: 3, width: 1 + Int(seed / 5) % (side / 4), spread: 25.0)
+  field =
+    Field.random_cluster(seed, side, count: 3, width: 1 + Int(seed / 5) % (side / 4), spread: 25.0)
 
   // A name is only left out if the end of any line to it would touch another top.
   expect every well in field.unnamed {
@@ -165,26 +182,6 @@ test "in a picture with room to spare, no name covers any of a top" (seed: u32) 
   }
 
   field.expect_no_top_covered()
-}
-
-test "a name that has to move onto its own top still gets a line" {
-  var picture = blank(60, 60)
-  expect add(edit picture, [], [well_at("mill", 30, 30, radius: 99.0)]).is_empty()
-  [(left, top)] = places_of(picture, "mill") else panic("it's written once")
-  expect ink_from(picture, (30, 30)).has((left - 2, top - 2))
-}
-
-// The labeled pixels that can be reached from one, and those that are next to them.
-fn touched_from(picture: Picture, start: (Int, Int)) -> Set<(Int, Int)> {
-  var reached = Set<(Int, Int)>(), waiting: List<(Int, Int)> = [start]
-  while waiting.pop() is some((x, y)) {
-    if not (0 <= x < picture.width and 0 <= y < picture.height) or reached.has((x, y)) { continue }
-    reached.add((x, y))
-    if picture.pixels[y * picture.width + x] == backdrop { continue }
-    for step in 0..9 { waiting.push((x + step % 3 - 1, y + step / 3 - 1)) }
-  }
-
-  reached
 }
 
 fn is_within(area: Rect, x: Int, y: Int, margin: Int = 0) -> Bool {
@@ -202,7 +199,7 @@ fn Field.expect_no_tangle(self) {
     })
 
     if overlaps > 1 { continue }
-    for (x, y) in touched_from(@picture, (plates[at].left, plates[at].top)) {
+    for (x, y), _ in flood(@picture, (plates[at].left, plates[at].top), is_labeled) {
       if is_within(plates[at], x, y, margin: 1) { continue }
       for other_at, other in @named {
         if other_at == at { continue }
@@ -215,14 +212,14 @@ fn Field.expect_no_tangle(self) {
 
 test "five wells in a row are all named, and each line leads to just one" {
   from = Viewpoint { bearing: 180.0, elevation: 0.0 }
-  field = Field.of(well_fields.five_in_a_row, from, each((1600, 1200), (800, 600)), 8)
+  field = Field.of_scene(well_fields.five_in_a_row, from, each((1600, 1200), (800, 600)), 8)
   expect field.named.size == 5
   field.expect_no_tangle()
 }
 
 test "no line in a field of wells passes under another's name" {
   from = Viewpoint { bearing: 155.0, elevation: 15.0 }
-  field = Field.of(well_fields.scattered, from, (1600, 1200), 0)
+  field = Field.of_scene(well_fields.scattered, from, (1600, 1200), 0)
   expect field.named.size >= 24
   field.expect_no_top_covered()
   field.expect_no_tangle()
@@ -230,7 +227,8 @@ test "no line in a field of wells passes under another's name" {
 
 test "however wells crowd, no line touches another's name, line or top" (seed: u32) {
   (side, count) = (if seed % 5 == 0 { 601 } else { 160 }, 2 + Int(seed / 5) % 13)
-  field = Field(seed, side, count, width: Int(seed / 7) % 11, spread: F64(5 + seed % 37))
+  field =
+    Field.random_cluster(seed, side, count, width: Int(seed / 7) % 11, spread: F64(5 + seed % 37))
   expect field.named.size > 0
   field.expect_no_tangle()
 }
