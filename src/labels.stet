@@ -29,7 +29,7 @@ spec fn differ_only_in_color(a: Picture, b: Picture) -> Bool {
     }
 }
 
-// Returns what there was no room for.
+// Returns what was left out, for lack of room or of a clear line to its well.
 pub fn add(edit picture: Picture, materials: [Material], wells: [NamedTop]) -> List<LeftOut> {
   claim differ_only_in_color(picture, old picture)
 

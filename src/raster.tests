@@ -169,7 +169,7 @@ test "a sliver that's far thinner than a pixel doesn't fold its surface" {
   expect cut_up.sorted() == whole.sorted()
 }
 
-// This is where `shared_edge_is_seamless` stops. NOTES.md has it as an open question.
+// This is where `shared_edge_is_seamless` stops. NOTES.md has it as the limit on slivers.
 test "a sliver that snapping turns over leaves no crack, but counts as a fold" {
   (whole, cut_up) = diamond(1.0 / F64(subpixels))
   folded = whole.filter(((x, y, _)) => y == 4 and x is 5..=6)

@@ -77,7 +77,7 @@ type Across = Int where 0 <= it < 70
 type Down = Int where 0 <= it < 50
 type Few = Int where 1 <= it <= 12
 
-test "names are whole and clear, and one is left out only if it fits nowhere" (
+test "names are whole and clear, and one is left out only for lack of room or of a clear line" (
   sites: [(Across, Down, Few, Few)],
   key_size: (Across, Down)?,
 ) {
