@@ -1,13 +1,7 @@
 #!/bin/sh
 # Checks the spec's rules on an island of a million triangles, and then the limits on size.
 set -eu
-
-# draw NAME SCENE OPTION... writes NAME.png, NAME-map.png and NAME.log.
-draw() {
-  name=$1
-  shift
-  "$PROGRAM" draw "$@" --view "$name.png" --map "$name-map.png" 2> "$name.log"
-}
+. "$(dirname "$0")/helpers.sh"
 
 "$PROGRAM" sample --detail 150 > island.scene
 draw first island.scene
@@ -49,16 +43,10 @@ cmp first-map.png buried-map.png
 draw largest island.scene --width 16384 --height 16384
 
 # Someone else's decompressor finds all of its rows, and agrees with its checksum.
-python3 - <<END
-import zlib
+run_python <<END
+from png_reader import pieces
 
-data, at, size, stream = open("largest.png", "rb").read(), 8, 0, zlib.decompressobj()
-while at < len(data):
-    end = at + 8 + int.from_bytes(data[at:at + 4], "big")
-    if data[at + 4:at + 8] == b"IDAT":
-        size += len(stream.decompress(data[at + 8:end]))
-    at = end + 4
-assert stream.eof and size == 16384 * (1 + 3 * 16384)
+assert sum(map(len, pieces("largest.png", 16384, 16384))) == 16384 * (1 + 3 * 16384)
 END
 
 # One pixel's list can fill the whole pool.

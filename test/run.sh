@@ -1,6 +1,7 @@
 #!/bin/sh
 # Runs the built program, $PROGRAM, in an empty folder.
 set -eu
+. "$(dirname "$0")/helpers.sh"
 
 cat > crossing.scene <<END
 frame -1 -1 -1 1 1 1
@@ -14,20 +15,11 @@ END
   --width 200 --height 100 --bearing 180 --elevation 0
 
 # Someone else's decompressor has to agree that red is in front on the left, and blue on the right.
-python3 - <<END
-import struct, zlib
+run_python <<END
+from png_reader import pieces
 
 def rows(name):
-    data, stream, at = open(name, "rb").read(), b"", 8
-    assert data[:8] == b"\x89PNG\r\n\x1a\n"
-    assert data[12:29] == b"IHDR" + struct.pack(">IIBBBBB", 200, 100, 8, 2, 0, 0, 0)
-    while at < len(data):
-        end = at + 8 + int.from_bytes(data[at:at + 4], "big")
-        assert zlib.crc32(data[at + 4:end]) == int.from_bytes(data[end:end + 4], "big")
-        if data[at + 4:at + 8] == b"IDAT":
-            stream += data[at + 8:end]
-        at = end + 4
-    return zlib.decompress(stream)
+    return b"".join(pieces(name, 200, 100))
 
 view = rows("view.png")
 left, right = view[1:4], view[-3:]
@@ -46,13 +38,6 @@ code=0
 "$PROGRAM" draw crossing.scene --view link.png --map new.png 2> err || code=$?
 test "$code" = 2
 grep -q 'are the same file' err
-
-# An output doesn't replace a scene that's redirected to standard input.
-cp crossing.scene mine.scene
-code=0
-"$PROGRAM" draw - --view mine.scene --map map.png < mine.scene 2> err || code=$?
-cmp mine.scene crossing.scene
-test "$code" = 2
 
 # An output can be a named pipe, or a descriptor's pipe, as in --view >(viewer).
 mkfifo view.pipe

@@ -1,13 +1,7 @@
 #!/bin/sh
 # Checks the rules for wells and labels, with thousands of wells on a million triangles.
 set -eu
-
-# draw NAME SCENE OPTION... writes NAME.png, NAME-map.png and NAME.log.
-draw() {
-  name=$1
-  shift
-  "$PROGRAM" draw "$@" --view "$name.png" --map "$name-map.png" 2> "$name.log"
-}
+. "$(dirname "$0")/helpers.sh"
 
 # Without its wells, the sample gives the files that the program wrote before it knew of wells.
 "$PROGRAM" sample | grep -v '^well' | draw dry -
