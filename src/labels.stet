@@ -2,12 +2,12 @@
 import ./font
 import ./grid { Grid }
 import ./key { Key }
+import ./names/layout
+import ./names/tags { NamedTag }
 import ./pen { Pen }
 import ./rect { Rect }
 import ./render { Picture }
 import ./scene { Material, Name }
-import ./names/layout
-import ./names/tags { NamedTag }
 import ./tops { NamedTop, Top }
 
 pub type LeftOut = material(Name) | well(Name)

@@ -19,7 +19,9 @@ pub data Search {
 }
 
 pub spec fn Search.allows(self, tag: Tag) -> Bool {
-  @free.fits(tag.plate) and every other in @placed { not @round.finds_clash(tag, other.tag) }
+  tag.is_on(@grid)
+    and @free.fits(tag.plate)
+    and every other in @placed { not @round.finds_clash(tag, other.tag) }
 }
 
 // The place that's just above the well.

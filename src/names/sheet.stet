@@ -18,6 +18,7 @@ pub type Sheet {
 }
   claim are_apart(@placed, @grid.page, @key) and are_untangled(@placed)
   claim keeps_clear(@free, @placed, @grid.page, @key)
+  claim every named in @placed { named.tag.is_on(@grid) }
 
 spec fn is_usable(plate: Rect, page: Rect, key: Rect?) -> Bool {
   plate.right <= page.right

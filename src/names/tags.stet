@@ -26,6 +26,12 @@ pub type Tag {
 
 pub data NamedTag { name: Name, tag: Tag }
 
+// Whether its area is just its plate's pixels.
+pub spec fn Tag.is_on(self, grid: Grid) -> Bool {
+  (@area.left, @area.right) == (@plate.left * grid.dot, @plate.right * grid.dot)
+    and (@area.top, @area.bottom) == (@plate.top * grid.dot, @plate.bottom * grid.dot)
+}
+
 // A plate that's just above its well needs no line.
 pub fn Tag.at_home(top: Top, plate: Rect, grid: Grid) -> Tag {
   Tag { top, plate, area: grid.to_pixels(plate), line: none }
