@@ -17,12 +17,19 @@ pub type Costs {
   nearby: List<Top>,
 }
 
-// `home` is the top left of the plate if it hadn't moved. The other tops are those nearby.
-pub fn Costs.new(top: Top, home: (Int, Int), waiting: [Top], named: [Top], grid: Grid) -> Costs {
+// `center` is the dot at the center of the well's top, and `home` is the top left of its plate if
+// that hadn't moved. The other tops are those nearby.
+pub fn Costs.new(
+  center: Rect,
+  home: (Int, Int),
+  waiting: [Top],
+  named: [Top],
+  grid: Grid,
+) -> Costs {
   Costs {
     grid,
     home,
-    center_row: grid.center_of(top).top,
+    center_row: center.top,
     waiting_columns: waiting.map(other => Int(grid.center_of(other).left)),
     nearby: waiting + named,
   }

@@ -101,18 +101,18 @@ test "names are whole and clear, and one is left out only for lack of room or of
   }
 
   for well in layout.left_out {
-    width = 6 * well.name.size + 3
+    (width, center) = (6 * well.name.size + 3, grid.center_of(well.top))
     var has_room_off_tops = false, could_cover_a_top = false
     for left in 0..=70 - width {
       for top in 0..=50 - 13 {
         plate = Rect { left, top, right: left + width, bottom: top + 13 }
-        if plate.distance_to(grid.center_of(well.top)) < 5
+        if plate.distance_to(center) < 5
             or (key is some(taken) and plate.distance_to(taken) < 5)
             or placed.any(tag => plate.distance_to(tag.plate) < 1) {
           continue
         }
 
-        moved = Tag.moved(well.top, plate, grid)
+        moved = Tag.moved(well.top, center, plate, grid)
         covers = moved.covers(moved.top) or placed.any(tag => moved.covers(tag.top))
         tangles = placed.any(tag => moved.tangles(tag) or tag.tangles(moved))
         expect covers or tangles

@@ -1,5 +1,4 @@
 // What a name may cover. Each round is for the names that the one before had no place for.
-import ../grid { Grid }
 import ./tags { Tag }
 
 // A line needs this many dots to be seen, even if it leads under the key.
@@ -17,9 +16,4 @@ pub fn Round.finds_clash(self, tag: Tag, other: Tag) -> Bool {
   tag.tangles(other)
     or other.tangles(tag)
     or (@spares_named_tops and (tag.covers(other.top) or other.covers(tag.top)))
-}
-
-pub fn Round.leaves_room_for_line(self, tag: Tag, grid: Grid) -> Bool {
-  tag.plate.distance_to(grid.center_of(tag.top)) >= shortest_line
-    and not (@own_top_margin is some(margin) and tag.covers(tag.top, margin * grid.dot))
 }

@@ -8,9 +8,10 @@ import ./room { Room }
 import ./rounds { Round, shortest_line }
 import ./tags { NamedTag, Tag, plate_height, top_clearance }
 
-// It's for a plate of this width, near this top.
+// It's for a plate of this width, near this top. `center` is the dot that has the top's center.
 pub data Search {
   top: Top,
+  center: Rect,
   width: Size,
   round: Round,
   grid: Grid,
@@ -49,17 +50,16 @@ pub fn Search.elsewhere(self, later: [NamedTop]) -> Tag? {
   area = @surroundings()
   waiting = @centered_in(area, later.first_items(look_ahead).map(well => well.top))
   named = @centered_in(area, @placed.map(other => other.tag.top))
-  costs = Costs(@top, @home(), waiting, named, @grid)
+  costs = Costs(@center, @home(), waiting, named, @grid)
   var obstacles = Obstacles(@top, @round, @placed, waiting)
 
   var best: Tag? = none, least = Int.max_value()
   for plate in @free.plates(@width, area) {
     if best is not none and not costs.is_below(plate, least) { continue }
+    if not @leaves_room_for_line(plate, @round) { continue }
 
-    tag = Tag.moved(@top, plate, @grid)
-    if @round.leaves_room_for_line(tag, @grid) and not obstacles.block(tag) {
-      (best, least) = (tag, costs.of(plate))
-    }
+    tag = Tag.moved(@top, @center, plate, @grid)
+    if not obstacles.block(tag) { (best, least) = (tag, costs.of(plate)) }
   }
 
   best
@@ -75,15 +75,21 @@ fn Search.is_eligible(self) -> Bool {
 
 fn Search.has_room_off_named_tops(self) -> Bool {
   @free.plates(@width, @surroundings()).any(plate => {
-    tag = Tag.moved(@top, plate, @grid)
-    Round.off_named_tops.leaves_room_for_line(tag, @grid)
-      and not @placed.any(other => tag.covers(other.tag.top))
+    area = @grid.to_pixels(plate)
+    @leaves_room_for_line(plate, :off_named_tops)
+      and not @placed.any(other => other.tag.top.reaches(area))
   })
+}
+
+fn Search.leaves_room_for_line(self, plate: Rect, round: Round) -> Bool {
+  if plate.distance_to(@center) < shortest_line { return false }
+  margin = round.own_top_margin else return true
+  not @top.reaches(@grid.to_pixels(plate), margin * @grid.dot)
 }
 
 // The top left of a plate that's just above the well.
 fn Search.home(self) -> (Int, Int) {
-  (@grid.center_of(@top).left - @width / 2, @grid.rim_of(@top) - top_clearance - plate_height)
+  (@center.left - @width / 2, @grid.rim_of(@top) - top_clearance - plate_height)
 }
 
 // A name's plate is at most this far from the box around its well's top, both across and down.

@@ -77,8 +77,16 @@ pub fn Sheet.place(edit self, well: NamedTop, reach: Reach, later: [NamedTop]) -
     @count(name) == (old self).count(name) + Int(result and name == well.name)
   }
 
-  (top, width) = (well.top, plate_width(well.name))
-  search = Search { top, width, round: @round, grid: @grid, free: @free, placed: @placed }
+  search = Search {
+    top: well.top,
+    center: @grid.center_of(well.top),
+    width: plate_width(well.name),
+    round: @round,
+    grid: @grid,
+    free: @free,
+    placed: @placed,
+  }
+
   found = match reach {
     :at_home => search.at_home()
     :elsewhere => search.elsewhere(later)

@@ -37,9 +37,8 @@ pub fn Tag.at_home(top: Top, plate: Rect, grid: Grid) -> Tag {
   Tag { top, plate, area: grid.to_pixels(plate), line: none }
 }
 
-// Its line starts at the plate's nearest dot.
-pub fn Tag.moved(top: Top, plate: Rect, grid: Grid) -> Tag {
-  center = grid.center_of(top)
+// Its line starts at the plate's dot that's nearest to `center`, the dot that has the top's center.
+pub fn Tag.moved(top: Top, center: Rect, plate: Rect, grid: Grid) -> Tag {
   column = center.left.clamp(plate.left, plate.right - 1)
   row = center.top.clamp(plate.top, plate.bottom - 1)
   line = line_to(top, grid.middle_pixel(column, row), grid)
