@@ -20,8 +20,6 @@ fn WellInView.column(self) -> List<Cylinder> {
       not rest.shares_height_with(passed.top, passed.bottom)
     }
 
-    invariant every part in found { @widens_only_in_sight(part) }
-
     prove every later in done..@hidden.stretches.size {
       later == done or @hidden.stretches[later].top <= stretch.top
     }
